@@ -35,7 +35,9 @@ pub fn Order.from_ids(ids: [FlightId]) -> Order? {
 
 pub fn Order.place_of(self, id: FlightId) -> Place {
   claim @ids[result] == id
+  claim never panics
 
+  proof lands_each_flight_once(self, id)
   @ids.find(id) else panic("an order has every flight")
 }
 

@@ -1,0 +1,16 @@
+import ./order { Order }
+import ./traffic { Flight, FlightId, Traffic }
+import ./wake { Weight }
+
+// Each flight is ready `pauses` seconds after the one before it.
+pub fn traffic_of(weights: [Weight; 8], pauses: [u8; 8]) -> Traffic {
+  var flights = List<Flight>(), ready: u16 = 0
+  for i, weight in weights {
+    ready += pauses[i]
+    flights.push(Flight { name: "Flight {i}", weight, ready })
+  }
+
+  Traffic { flights }
+}
+
+pub fn order_of(ids: [FlightId]) -> Order { Order.from_ids(ids) else panic("that isn't an order") }

@@ -1,0 +1,74 @@
+// When each flight lands, once the order has been chosen.
+import ./order { Order }
+import ./traffic { FlightId, Traffic, flight_count }
+
+// `times` has the landing time for each place. The page only ever draws a Schedule, so these claims
+// cover first come, first served, the reader's order and the revealed one alike.
+pub type Schedule {
+  pub readonly traffic: Traffic,
+  pub readonly order: Order,
+  pub readonly times: List<Int>,
+}
+  claim @times.size == flight_count
+  // Nobody lands before they could arrive.
+  claim every place in 0..flight_count { @times[place] >= @traffic.ready(@order.ids[place]) }
+  // Everybody keeps the table's gap behind every earlier aircraft.
+  claim every later in 0..flight_count {
+    every earlier in 0..later {
+      @times[later] - @times[earlier] >= @traffic.gap(@order.ids[earlier], @order.ids[later])
+    }
+  }
+
+// Lands each flight in turn, as soon as the rules allow.
+pub fn Schedule.new(traffic: Traffic, order: Order) -> Schedule {
+  claim result.traffic == traffic and result.order == order
+
+  // Nobody waits a second longer than they have to.
+  claim every place, id in order.ids {
+    result.times[place] == traffic.ready(id) or any ahead in 0..place {
+      result.times[place] == result.times[ahead] + traffic.gap(order.ids[ahead], id)
+    }
+  }
+
+  var times = List<Int>()
+  for place, id in order.ids {
+    times.push(soonest_landing(traffic, order.ids[..place], times, id))
+  }
+
+  Schedule { traffic, order, times }
+}
+
+// The soonest that a flight can land behind the flights `ahead`, which land at `times`.
+pub fn soonest_landing(traffic: Traffic, ahead: [FlightId], times: [Int], id: FlightId) -> Int {
+  require ahead.size == times.size
+  claim result >= traffic.ready(id)
+  claim every i in 0..ahead.size { result >= times[i] + traffic.gap(ahead[i], id) }
+  claim result == traffic.ready(id)
+    or any i in 0..ahead.size { result == times[i] + traffic.gap(ahead[i], id) }
+
+  var soonest = traffic.ready(id)
+  for i, leader in ahead { soonest = max(soonest, times[i] + traffic.gap(leader, id)) }
+
+  soonest
+}
+
+pub fn Schedule.finish(self) -> Int {
+  claim every time in @times { time <= result }
+
+  @times[flight_count - 1]
+}
+
+pub fn Schedule.time_of(self, id: FlightId) -> Int { @times[@order.place_of(id)] }
+
+pub fn Schedule.wait_of(self, id: FlightId) -> Int {
+  claim result >= 0
+
+  @time_of(id) - @traffic.ready(id)
+}
+
+pub fn Schedule.total_wait(self) -> Int { @order.ids.sum(id => @wait_of(id)) }
+
+// Whatever the table says, two aircraft are never on the runway in the same minute.
+pub proof fn runway_is_never_shared(schedule: Schedule, one: FlightId, other: FlightId) {
+  claim one == other or (schedule.time_of(one) - schedule.time_of(other)).abs() >= 60
+}
