@@ -30,8 +30,19 @@ pub fn Schedule.new(traffic: Traffic, order: Order) -> Schedule {
     }
   }
 
+  claim every rival: Schedule {
+    if rival.traffic == traffic and rival.order == order { result.finish() <= rival.finish() }
+  }
+
   var times = List<Int>()
   for place, id in order.ids {
+    invariant times.size == place
+    invariant every rival: Schedule {
+      if rival.traffic == traffic and rival.order == order {
+        every i in 0..place { times[i] <= rival.times[i] }
+      }
+    }
+
     times.push(soonest_landing(traffic, order.ids[..place], times, id))
   }
 
@@ -67,6 +78,16 @@ pub fn Schedule.wait_of(self, id: FlightId) -> Int {
 }
 
 pub fn Schedule.total_wait(self) -> Int { @order.ids.sum(id => @wait_of(id)) }
+
+// The most that any one flight lands later than it does in `baseline`, or 0 if none does.
+pub fn Schedule.worst_setback(self, baseline: Schedule) -> Int {
+  claim every id in 0..flight_count { @time_of(id) - baseline.time_of(id) <= result }
+  claim result == 0 or any id in 0..flight_count { @time_of(id) - baseline.time_of(id) == result }
+
+  var worst = 0
+  for id in 0..flight_count { worst = max(worst, @time_of(id) - baseline.time_of(id)) }
+  worst
+}
 
 // Whatever the table says, two aircraft are never on the runway in the same minute.
 pub proof fn runway_is_never_shared(schedule: Schedule, one: FlightId, other: FlightId) {
