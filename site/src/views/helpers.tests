@@ -1,0 +1,22 @@
+// Reads a timeline as a person would, by holding its marks against the labels on its axis.
+import test_tabs { BrowserTab, css }
+
+// The time at this distance across the screen, to the nearest ten seconds.
+fn time_at(tab: BrowserTab, figure: Str, x: F64) -> Int {
+  zero = tab.bounding_box(css("{figure} .axis span", text: "0:00"))
+  four = tab.bounding_box(css("{figure} .axis span", text: "4:00"))
+  seconds = (x - zero.x - zero.width / 2.0) / (four.x - zero.x) * 240.0
+  10 * ((seconds / 10.0).round().to_int() else panic("the axis has no width"))
+}
+
+// The time at the middle of each mark.
+pub fn moments(tab: BrowserTab, figure: Str, marks: Str) -> List<Int> {
+  tab.bounding_boxes(css("{figure} {marks}"))
+    .map(box => time_at(tab, figure, box.x + box.width / 2.0))
+}
+
+// The times at the ends of each mark that has any width.
+pub fn spans(tab: BrowserTab, figure: Str, marks: Str) -> List<(Int, Int)> {
+  boxes = tab.bounding_boxes(css("{figure} {marks}")).filter(box => box.width > 0.0)
+  boxes.map(box => (time_at(tab, figure, box.x), time_at(tab, figure, box.x + box.width)))
+}

@@ -1,0 +1,52 @@
+.strip { flex: 1; min-width: 0 }
+
+.who, .when { display: grid; line-height: 1.2; white-space: nowrap }
+.who small { color: var(--weight) }
+.when { text-align: end }
+
+.lane { position: relative; height: 2.6rem }
+
+.lane > span {
+  position: absolute;
+  top: 50%;
+  translate: 0 -50%;
+  transition: left 0.4s, width 0.4s;
+  transition-delay: inherit;
+}
+
+.lane > .aircraft { translate: -50% -50%; filter: drop-shadow(0 0 3px var(--night)) }
+
+.key > i { position: relative }
+
+.waiting {
+  height: 0.7rem;
+  background: repeating-linear-gradient(90deg, var(--night-muted) 0 2px, transparent 2px 6px) center / 100% 1px no-repeat;
+}
+
+.waiting::before {
+  content: "";
+  position: absolute;
+  left: -0.35rem;
+  box-sizing: border-box;
+  width: 0.7rem;
+  height: 0.7rem;
+  border: 2px solid var(--night-muted);
+  border-radius: 50%;
+  background: var(--night-raised);
+}
+
+.gap { height: 3px; background: var(--runway) }
+.gap.trail { height: 1rem; background: none; color: var(--wake) }
+
+.gap small {
+  position: absolute;
+  left: calc(100% + 0.35rem);
+  color: var(--wake);
+  font-size: 0.75rem;
+  line-height: 1rem;
+}
+
+@media (max-width: 44rem) {
+  .lane { --plane-size: 1.7rem }
+  .gap small { inset: auto 0 85% auto }
+}
