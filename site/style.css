@@ -50,6 +50,15 @@ main > section > h2 { font-size: clamp(1.7rem, 4vw, 2.3rem); line-height: 1.15 }
 main > section > :is(p, ol) { font-size: 1.22rem; line-height: 1.55 }
 
 .scope {
+  /* The look and Stet's parts take their colors from these. */
+  --background: var(--night);
+  --card: var(--night-raised);
+  --muted: var(--night-raised);
+  --secondary: var(--night-raised);
+  --accent: var(--night-line);
+  --border: var(--night-line);
+  --muted-foreground: var(--night-muted);
+
   display: grid;
   grid-template-columns: minmax(0, 1fr);
   gap: 1rem;
@@ -65,10 +74,15 @@ main > section > :is(p, ol) { font-size: 1.22rem; line-height: 1.55 }
 
 .scope h3 { margin: 0; font: 600 1.1rem var(--font-sans) }
 .scope p { margin: 0 }
+.scope hgroup p { color: var(--night-muted) }
 .scope figcaption { margin: 0; color: var(--night-muted); font-size: 0.85rem }
 
+.scope .sortable-row { border: 0; background: var(--night-raised); color: inherit }
+.scope .sortable-row:is(:hover, .lifted) { background: #1f3456 }
+.scope .sortable-row.lifted { box-shadow: 0 0 0 2px var(--night-muted), 0 0.5rem 1.5rem #000a }
+
 .toolbar { display: flex; flex-wrap: wrap; align-items: center; gap: 0.5rem }
-.toolbar > :first-child:is(h3, p) { flex: 1 1 16rem }
+.toolbar > :is(hgroup, p) { flex: 1 1 20rem }
 
 .keys { display: flex; flex-wrap: wrap; gap: 0.3rem 1.25rem }
 .key { display: inline-flex; align-items: center; gap: 0.4rem }

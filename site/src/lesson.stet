@@ -1,10 +1,20 @@
 // What the reader has chosen so far, and the schedules that follow from it.
+import extra/undo
 import ./rules/order { Order }
 import ./rules/scenario
 import ./rules/schedule { Schedule }
+import ./rules/traffic { FlightId, Place }
 
 pub var order = Order.first_come()
+var history = undo.History<Order>.new()
 
+pub live can_undo = @history.can_undo()
 pub live traffic = scenario.morning_rush
 pub live first_come = Schedule(@traffic, Order.first_come())
 pub live yours = Schedule(@traffic, @order)
+
+pub fn set_order(next: Order) { @history.change(edit @order, it => it = next) }
+
+pub fn move(id: FlightId, place: Place) { set_order(@order.moved(id, place)) }
+
+pub fn take_back() { @history.undo(edit @order) }

@@ -1,4 +1,6 @@
 // How times and changes are put into words.
+import ./rules/landing { landings }
+import ./rules/schedule { Schedule }
 
 pub fn clock(seconds: Int) -> Text {
   require seconds >= 0
@@ -21,5 +23,22 @@ pub fn difference(change: Int, less: Str = "sooner", more: Str = "later") -> Tex
   }
 }
 
+pub fn name_list(names: [Text]) -> Text {
+  match names {
+    [] => "nobody"
+    [only] => only
+    else => "{names[..names.size - 1].join(", ")} and {names[names.size - 1]}"
+  }
+}
+
+// Names whoever loses the most time against first come, first served.
+pub fn worst_off(schedule: Schedule) -> Text {
+  losers = landings(schedule).filter(landing => landing.change > 0)
+  worst = losers.map(landing => landing.change).max()
+  names = losers.filter(landing => landing.change == worst).map(landing => landing.flight.name)
+  if names.size > 1 { "{names.size} aircraft" } else { name_list(names) }
+}
+
+expect name_list(["Wren", "Gull", "Stork"]) == "Wren, Gull and Stork"
 expect [0, 59, 60, 785].map(clock) == ["0:00", "0:59", "1:00", "13:05"]
 expect [-20, 0, 70].map(change => difference(change)) == ["0:20 sooner", "no change", "1:10 later"]

@@ -1,29 +1,67 @@
-// The reader's timeline, with a row for each flight.
+// The reader's timeline, with a row for each flight that can be dragged to another place.
+import extra/sortable
 import ../lesson
 import ../rules/landing { landings }
+import ../rules/order { Order }
 import ../rules/runway { gap_behind }
+import ../rules/schedule { Schedule }
+import ./score { Score }
 import ./strip { Strip, StripKey }
 import ./timeline { Axis, RunwayBar, RunwayKey, scale_for }
 
 pub view Board() {
-  live scale = scale_for(max(lesson.yours.finish(), lesson.first_come.finish()))
+  live rows = sortable.board(
+    [lesson.order.ids],
+    id => id,
+    id => lesson.traffic.flights[id].name,
+    on.move: lesson.move(value.id, value.to.index),
+  )
+
+  // While a row is held, everything here shows what dropping it would do.
+  live shown = match @rows.planned {
+    some(move) => Schedule(lesson.traffic, lesson.order.moved(move.id, move.to.index))
+    none => lesson.yours
+  }
+
+  live landed = landings(@shown)
+
+  // The axis never gets shorter than first come, first served, so that a saving shows as empty
+  // room.
+  live scale = scale_for(max(@shown.finish(), lesson.first_come.finish()))
 
   <figure id="board" class="scope dark">
+    <Toolbar/>
+    <Score schedule={@shown} baseline={lesson.first_come}/>
     <div>
       <div class="board-row ruler">
-        <small>"Minutes"</small><Axis scale={@scale}/><small>"Lands at"</small>
+        <small>"Aircraft"</small><Axis scale={@scale}/><small>"Lands at"</small>
       </div>
-      <ul class="strips">
-        for landing in landings(lesson.yours) {
-          <li>
-            <Strip landing={landing} gap={gap_behind(lesson.yours, landing.place)} scale={@scale}/>
-          </li>
+      <sortable.Column board={@rows} index={0} label="Landing order" class="strips">
+        view row(id) {
+          place = @shown.order.place_of(id)
+          <Strip landing={@landed[place]} gap={gap_behind(@shown, place)} scale={@scale}/>
         }
-      </ul>
+      </sortable.Column>
       <div class="board-row ruler">
-        <b>"Runway"</b><RunwayBar schedule={lesson.yours} scale={@scale}/>
+        <b>"Runway"</b><RunwayBar schedule={@shown} scale={@scale}/>
       </div>
     </div>
     <figcaption class="keys"><StripKey/><RunwayKey/></figcaption>
   </figure>
+}
+
+view Toolbar() {
+  <div class="toolbar">
+    <hgroup>
+      <h3>"Drag an aircraft up or down"</h3>
+      <p>"Every change is measured against first come, first served."</p>
+    </hgroup>
+    <button disabled={not lesson.can_undo} on.click={lesson.take_back()}>"Undo"</button>
+    <button
+      disabled={lesson.order == Order.first_come()}
+      on.click={lesson.set_order(Order.first_come())}
+    >
+      "Start over"
+    </button>
+  </div>
 }

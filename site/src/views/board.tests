@@ -1,9 +1,11 @@
-import test_tabs { BrowserTab, css, open_tab }
-import ./helpers
+import test_tabs { BrowserTab, css, open_tab, wait }
+import ./helpers { move_by_keys, names }
 
 with test_tabs
 
-fn names(tab: BrowserTab) -> Text { tab.texts(css(".strip .who b")).join(" ") }
+const first_come = "Condor Wren Finch Heron Pipit Gull Stork Raven"
+
+fn score(tab: BrowserTab) -> Text { tab.texts(css("#board .score dd")).join(", ") }
 
 fn times(tab: BrowserTab) -> Text {
   tab.texts(css(".strip .when b")).join(" ").replace("Lands at ", "")
@@ -11,7 +13,8 @@ fn times(tab: BrowserTab) -> Text {
 
 test "the timeline starts as first come, first served" {
   tab = open_tab("/")
-  expect names(tab) == "Condor Wren Finch Heron Pipit Gull Stork Raven"
+  expect names(tab) == first_come
+  expect score(tab) == "13:00, no change, 6:00, no change, 46:10, no change, 0:00, nobody"
   expect times(tab) == "0:00 4:00 5:00 6:00 9:00 10:00 11:00 13:00"
   expect tab.texts(css(".strip .gap small")) == ["4:00", "3:00", "2:00"]
   expect tab.name_of(css("#board li:nth-child(2) .lane")) == "Ready at 0:10, waits 3:50"
@@ -25,4 +28,65 @@ test "each mark is drawn under its time on the axis" {
   expect helpers.spans(tab, "#board", ".lane .trail") == [(0, 240), (360, 540), (660, 780)]
   expect helpers.spans(tab, "#board", ".runway-bar .use-wake")
     == [(60, 240), (420, 540), (720, 780)]
+}
+
+test "one move changes the times all down the line" {
+  tab = open_tab("/")
+  move_by_keys(tab, 1, 3)
+  expect names(tab) == "Wren Finch Condor Heron Pipit Gull Stork Raven"
+  expect times(tab) == "0:10 1:10 2:10 4:00 7:00 8:00 9:00 11:00"
+  expect tab.texts(css(".strip .when small"))[..4]
+    == ["3:50 sooner", "3:50 sooner", "2:10 later", "2:00 sooner"]
+  expect score(tab) == "11:00, 2:00 sooner, 3:50, 2:10 less, 30:40, 15:30 less, 2:10, Condor"
+}
+
+test "a bad order is shown as one, and the axis grows to hold it" {
+  tab = open_tab("/")
+  move_by_keys(tab, 8, 1)
+  expect score(tab) == "15:20, 2:20 later, 5:00, 1:00 less, 66:50, 20:40 more, 4:20, 7 aircraft"
+  wait(1s)
+  expect tab.texts(css("#board .axis span")).last() == "16:00"
+  expect helpers.moments(tab, "#board", ".aircraft") == [200, 260, 500, 560, 620, 800, 860, 920]
+  expect helpers.spans(tab, "#board", ".runway-bar .use-idle") == [(0, 200)]
+}
+
+fn hold_condor_over_third_place(tab: BrowserTab) {
+  tab.resize(1280, 2600)
+  tab.point_at(css(".strips"), 300.0, 20.0)
+  tab.pointer_down()
+  tab.point_at(css(".strips"), 300.0, 120.0)
+  wait(1s)
+}
+
+test "a drag shows its result before the drop, and keeps it afterward" {
+  tab = open_tab("/")
+  hold_condor_over_third_place(tab)
+  expect score(tab).starts_with("11:00, 2:00 sooner") and tab.is_disabled("Undo")
+  tab.pointer_up()
+  expect names(tab) == "Wren Finch Condor Heron Pipit Gull Stork Raven"
+  expect score(tab).starts_with("11:00, 2:00 sooner")
+}
+
+test "a drag that's canceled changes nothing" {
+  tab = open_tab("/")
+  hold_condor_over_third_place(tab)
+  tab.press("escape")
+  tab.pointer_up()
+  expect names(tab) == first_come
+  expect score(tab).starts_with("13:00, no change") and tab.is_disabled("Undo")
+}
+
+test "Undo takes back one step at a time, even Start over" {
+  tab = open_tab("/")
+  expect tab.is_disabled("Undo") and tab.is_disabled("Start over")
+  move_by_keys(tab, 1, 2)
+  move_by_keys(tab, 8, 7)
+  tab.click("Start over")
+  expect names(tab) == first_come
+  tab.click("Undo")
+  expect names(tab) == "Wren Condor Finch Heron Pipit Gull Raven Stork"
+  tab.click("Undo")
+  expect names(tab) == "Wren Condor Finch Heron Pipit Gull Stork Raven"
+  tab.click("Undo")
+  expect names(tab) == first_come and tab.is_disabled("Undo")
 }

@@ -1,7 +1,20 @@
-// Reads a timeline as a person would, by holding its marks against the labels on its axis.
 import test_tabs { BrowserTab, css }
 
-// The time at this distance across the screen, to the nearest ten seconds.
+// The reader's order, as the timeline lists it.
+pub fn names(tab: BrowserTab) -> Text { tab.texts(css(".strip .who b")).join(" ") }
+
+// Places are counted from 1 here, as they are on the page.
+pub fn move_by_keys(tab: BrowserTab, from: Int, to: Int, figure: Str = "#board") {
+  tab.press_in(css("{figure} li:nth-child({from}) .sortable-handle"), "space")
+  for _ in 0..(to - from).abs() {
+    tab.press(if to < from { "up" } else { "down" })
+  }
+
+  tab.press("space")
+}
+
+// Reads a timeline as a person would, by holding a point against the labels on its axis. The answer
+// is to the nearest ten seconds.
 fn time_at(tab: BrowserTab, figure: Str, x: F64) -> Int {
   zero = tab.bounding_box(css("{figure} .axis span", text: "0:00"))
   four = tab.bounding_box(css("{figure} .axis span", text: "4:00"))

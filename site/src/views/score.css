@@ -1,0 +1,12 @@
+.score { display: grid; grid-template-columns: repeat(4, 1fr); gap: 0.75rem; margin: 0 }
+.score > div { display: block; padding-left: 0.75rem; border-left: 2px solid var(--night-line) }
+
+dt { color: var(--night-muted); white-space: nowrap }
+dd { margin: 0 }
+.figure { font-size: 2rem; font-weight: 600; line-height: 1.15 }
+
+@media (max-width: 44rem) {
+  .score { gap: 0.25rem; font-size: 0.72rem }
+  .score > div { padding-left: 0.35rem }
+  .figure { font-size: 1.35rem }
+}

@@ -1,0 +1,37 @@
+import ../rules/runway { time_spent }
+import ../rules/schedule { Schedule }
+import ../words { clock, difference, direction }
+
+// The four figures by which an order is judged.
+pub view Score(schedule: Schedule, baseline: Schedule) {
+  live setback = schedule.worst_setback(baseline)
+
+  <dl class="score">
+    <Measure
+      label="Last landing"
+      now={schedule.finish()}
+      before={baseline.finish()}
+      less="sooner"
+      more="later"
+    />
+    <Measure
+      label="Lost to wake"
+      now={time_spent(schedule, :wake)}
+      before={time_spent(baseline, :wake)}
+    />
+    <Measure label="Total waiting" now={schedule.total_wait()} before={baseline.total_wait()}/>
+    <div>
+      <dt>"Worst setback"</dt>
+      <dd class="figure">{clock(@setback)}</dd>
+      <dd class="{direction(@setback).name}">{words.worst_off(schedule)}</dd>
+    </div>
+  </dl>
+}
+
+view Measure(label: Str, now: Int, before: Int, less: Str = "less", more: Str = "more") {
+  <div>
+    <dt>{label}</dt>
+    <dd class="figure">{clock(now)}</dd>
+    <dd class="{direction(now - before).name}">{difference(now - before, less, more)}</dd>
+  </div>
+}
