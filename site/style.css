@@ -22,7 +22,7 @@
 
 html, body { background: var(--paper) }
 
-.weight-light { --weight: #f5f1dc; --span: 0.6 }
+.weight-light { --weight: #f5f1dc; --span: 0.55 }
 .weight-medium { --weight: #6cc9ff; --span: 0.74 }
 .weight-heavy { --weight: #a99cff; --span: 0.88 }
 .weight-super { --weight: #f58ad8; --span: 1 }
@@ -81,12 +81,23 @@ main > section > :is(p, ol) { font-size: 1.22rem; line-height: 1.55 }
 .scope .sortable-row:is(:hover, .lifted) { background: #1f3456 }
 .scope .sortable-row.lifted { box-shadow: 0 0 0 2px var(--night-muted), 0 0.5rem 1.5rem #000a }
 
+.scope :is(table, thead, tr, th, td) { background: var(--night) }
+
 .toolbar { display: flex; flex-wrap: wrap; align-items: center; gap: 0.5rem }
 .toolbar > :is(hgroup, p) { flex: 1 1 20rem }
 
 .keys { display: flex; flex-wrap: wrap; gap: 0.3rem 1.25rem }
 .key { display: inline-flex; align-items: center; gap: 0.4rem }
 .key > i { width: 1.5rem; height: 0.7rem }
+
+/* A runway from above, with its threshold bars at the right and a line down its middle. */
+.tarmac {
+  border-block: 2px dotted #ffeebb;
+  background:
+    repeating-linear-gradient(#39445a 0 2px, #dde4f0 2px 4px) right 3px center / 12% 80% no-repeat,
+    repeating-linear-gradient(90deg, #dde4f0 0 12px, transparent 12px 22px) left / 80% 2px no-repeat,
+    #39445a;
+}
 
 /* The two vortices behind an aircraft, fading as they age. */
 .trail::before {

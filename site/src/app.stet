@@ -1,10 +1,47 @@
+// The essay. Its figures are in views/, and what they show comes from lesson.stet.
 import ./views/board { Board }
+import ./views/opening { Opening }
+import ./views/pair { PairFigure }
 
 view Page() {
+  <Opening/>
   <main>
-    <section>
-      <h2>"You have the runway"</h2>
-      <Board/>
-    </section>
+    <WakeSection/>
+    <OrderSection/>
   </main>
+}
+
+view WakeSection() {
+  <section>
+    <h2>"The air remembers"</h2>
+    <p>
+      "Every wing leaves two tubes of swirling air behind it, called its "
+      <em>"wake"</em>
+      ". The heavier the aircraft, the harder they spin. The lighter the one that follows, the more easily they roll it over."
+    </p>
+    <p>
+      "So controllers leave a gap, and its length depends on who is in front. Swap these two, and watch what happens to it."
+    </p>
+    <PairFigure/>
+  </section>
+}
+
+view OrderSection() {
+  <section>
+    <h2>"You have the runway"</h2>
+    <p>
+      "Here come eight arrivals, listed in the order they could get here. That’s "
+      <em>"first come, first served"</em>
+      ". Each one lands as soon as it has arrived and is clear of the wake of every aircraft ahead of it."
+    </p>
+    <p>
+      "The amber stripes are time when the runway is empty only because of wake. Find a small aircraft stuck behind a large one, and let it go first. Then watch the change pass down the line."
+    </p>
+    <Board/>
+    <p>
+      "Keep an eye on the "
+      <em>"worst setback"</em>
+      ". It’s the most time that any one aircraft loses because you changed the order. A faster runway can be good for nearly everyone, and still be hard on somebody."
+    </p>
+  </section>
 }

@@ -14,7 +14,15 @@
 
 #board :global(.strips) { gap: 3px }
 #board :global(.sortable-row) { gap: 0; padding: 0 var(--edge) 0 0 }
-#board :global(.sortable-handle) { flex: none; width: var(--handle); min-width: 0; margin: 0; padding: 0 }
+
+#board :global(.sortable-handle) {
+  flex: none;
+  box-sizing: border-box;
+  width: var(--handle);
+  min-width: 0;
+  margin: 0;
+  padding-inline: calc((var(--handle) - 12px) / 2);
+}
 
 @media (max-width: 44rem) {
   #board { --handle: 1.6rem; --edge: 0.4rem }
