@@ -77,6 +77,8 @@ main > section > :is(p, ol) { font-size: 1.22rem; line-height: 1.55 }
 .scope hgroup p { color: var(--night-muted) }
 .scope figcaption { margin: 0; color: var(--night-muted); font-size: 0.85rem }
 
+.scope button[aria-pressed="true"]:not(.plain, .sortable-handle) { background: var(--night-text); color: var(--night) }
+
 .scope .sortable-row { border: 0; background: var(--night-raised); color: inherit }
 .scope .sortable-row:is(:hover, .lifted) { background: #1f3456 }
 .scope .sortable-row.lifted { box-shadow: 0 0 0 2px var(--night-muted), 0 0.5rem 1.5rem #000a }

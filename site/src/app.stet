@@ -1,5 +1,6 @@
 // The essay. Its figures are in views/, and what they show comes from lesson.stet.
 import ./views/board { Board }
+import ./views/challenge { Challenge }
 import ./views/opening { Opening }
 import ./views/pair { PairFigure }
 
@@ -8,6 +9,7 @@ view Page() {
   <main>
     <WakeSection/>
     <OrderSection/>
+    <LimitSection/>
   </main>
 }
 
@@ -43,5 +45,20 @@ view OrderSection() {
       <em>"worst setback"</em>
       ". It’s the most time that any one aircraft loses because you changed the order. A faster runway can be good for nearly everyone, and still be hard on somebody."
     </p>
+  </section>
+}
+
+view LimitSection() {
+  <section>
+    <h2>"Nobody moves too far"</h2>
+    <p>
+      "If speed were all that mattered, a busy runway would send its largest aircraft to the back, however early they came. Their crews have only so much fuel, and their passengers only so much patience."
+    </p>
+    <p>
+      "So make everyone a promise: "
+      <em>"you’ll land within a set number of places of your turn"</em>
+      ". Planners call this constrained position shifting. See how fast you can make the runway while you keep that promise, and then look at the answer."
+    </p>
+    <Challenge/>
   </section>
 }

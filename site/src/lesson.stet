@@ -1,20 +1,25 @@
 // What the reader has chosen so far, and the schedules that follow from it.
 import extra/undo
-import ./rules/order { Order }
+import ./rules/order { Limit, Order }
 import ./rules/scenario
 import ./rules/schedule { Schedule }
+import ./rules/search { best_schedule }
 import ./rules/traffic { FlightId, Place }
 
 pub var order = Order.first_come()
+pub var limit: Limit = 1
 var history = undo.History<Order>.new()
 
 pub live can_undo = @history.can_undo()
 pub live traffic = scenario.morning_rush
 pub live first_come = Schedule(@traffic, Order.first_come())
 pub live yours = Schedule(@traffic, @order)
+pub live best = best_schedule(@traffic, @limit)
 
 pub fn set_order(next: Order) { @history.change(edit @order, it => it = next) }
 
 pub fn move(id: FlightId, place: Place) { set_order(@order.moved(id, place)) }
 
 pub fn take_back() { @history.undo(edit @order) }
+
+pub fn set_limit(places: Limit) { @limit = places }

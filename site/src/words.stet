@@ -23,6 +23,17 @@ pub fn difference(change: Int, less: Str = "sooner", more: Str = "later") -> Tex
   }
 }
 
+pub fn places(count: Int) -> Text { count.with_noun("place", "places") }
+
+// How far a flight has moved in the order.
+pub fn shift(count: Int) -> Text {
+  match direction(count) {
+    :sooner => "up {-count}"
+    :same => "stays"
+    :later => "back {count}"
+  }
+}
+
 pub fn name_list(names: [Text]) -> Text {
   match names {
     [] => "nobody"

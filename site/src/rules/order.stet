@@ -56,6 +56,24 @@ pub fn may_take(id: FlightId, place: Int, limit: Limit) -> Bool {
   id - limit <= place <= id + limit
 }
 
+// How many orders each limit allows.
+pub const allowed_counts: List<Int> =
+  List.filled_by(flight_count, limit => count_endings([], limit))
+
+fn count_endings(start: [FlightId], limit: Limit) -> Int {
+  decreases flight_count - start.size
+
+  if start.size >= flight_count { return 1 }
+  var count = 0
+  for id in 0..flight_count {
+    if may_take(id, start.size, limit) and not start.has(id) {
+      count += count_endings(start + [id], limit)
+    }
+  }
+
+  count
+}
+
 pub fn Order.is_within(self, limit: Limit) -> Bool {
   claim result == every place, id in @ids { (place - id).abs() <= limit }
 

@@ -56,12 +56,16 @@ view Toolbar() {
       <h3>"Drag an aircraft up or down"</h3>
       <p>"Every change is measured against first come, first served."</p>
     </hgroup>
-    <button disabled={not lesson.can_undo} on.click={lesson.take_back()}>"Undo"</button>
-    <button
-      disabled={lesson.order == Order.first_come()}
-      on.click={lesson.set_order(Order.first_come())}
-    >
-      "Start over"
-    </button>
+    <HistoryButtons/>
   </div>
+}
+
+pub view HistoryButtons() {
+  <button disabled={not lesson.can_undo} on.click={lesson.take_back()}>"Undo"</button>
+  <button
+    disabled={lesson.order == Order.first_come()}
+    on.click={lesson.set_order(Order.first_come())}
+  >
+    "Start over"
+  </button>
 }

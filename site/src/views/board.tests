@@ -1,5 +1,5 @@
 import test_tabs { BrowserTab, css, open_tab, wait }
-import ./helpers { move_by_keys, names }
+import ./helpers { board_button, move_by_keys, names }
 
 with test_tabs
 
@@ -61,7 +61,7 @@ fn hold_condor_over_third_place(tab: BrowserTab) {
 test "a drag shows its result before the drop, and keeps it afterward" {
   tab = open_tab("/")
   hold_condor_over_third_place(tab)
-  expect score(tab).starts_with("11:00, 2:00 sooner") and tab.is_disabled("Undo")
+  expect score(tab).starts_with("11:00, 2:00 sooner") and tab.is_disabled(board_button("Undo"))
   tab.pointer_up()
   expect names(tab) == "Wren Finch Condor Heron Pipit Gull Stork Raven"
   expect score(tab).starts_with("11:00, 2:00 sooner")
@@ -73,20 +73,20 @@ test "a drag that's canceled changes nothing" {
   tab.press("escape")
   tab.pointer_up()
   expect names(tab) == first_come
-  expect score(tab).starts_with("13:00, no change") and tab.is_disabled("Undo")
+  expect score(tab).starts_with("13:00, no change") and tab.is_disabled(board_button("Undo"))
 }
 
 test "Undo takes back one step at a time, even Start over" {
   tab = open_tab("/")
-  expect tab.is_disabled("Undo") and tab.is_disabled("Start over")
+  expect tab.is_disabled(board_button("Undo")) and tab.is_disabled(board_button("Start over"))
   move_by_keys(tab, 1, 2)
   move_by_keys(tab, 8, 7)
-  tab.click("Start over")
+  tab.click(board_button("Start over"))
   expect names(tab) == first_come
-  tab.click("Undo")
+  tab.click(board_button("Undo"))
   expect names(tab) == "Wren Condor Finch Heron Pipit Gull Raven Stork"
-  tab.click("Undo")
+  tab.click(board_button("Undo"))
   expect names(tab) == "Wren Condor Finch Heron Pipit Gull Stork Raven"
-  tab.click("Undo")
-  expect names(tab) == first_come and tab.is_disabled("Undo")
+  tab.click(board_button("Undo"))
+  expect names(tab) == first_come and tab.is_disabled(board_button("Undo"))
 }

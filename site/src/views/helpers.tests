@@ -3,9 +3,11 @@ import test_tabs { BrowserTab, css }
 // The reader's order, as the timeline lists it.
 pub fn names(tab: BrowserTab) -> Text { tab.texts(css(".strip .who b")).join(" ") }
 
+pub fn board_button(text: Str) -> Text { css("#board button", text: text) }
+
 // Places are counted from 1 here, as they are on the page.
-pub fn move_by_keys(tab: BrowserTab, from: Int, to: Int, figure: Str = "#board") {
-  tab.press_in(css("{figure} li:nth-child({from}) .sortable-handle"), "space")
+pub fn move_by_keys(tab: BrowserTab, from: Int, to: Int) {
+  tab.press_in(css("#board li:nth-child({from}) .sortable-handle"), "space")
   for _ in 0..(to - from).abs() {
     tab.press(if to < from { "up" } else { "down" })
   }
