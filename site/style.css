@@ -20,6 +20,7 @@
   --later: #ff8f7d;
 }
 
+html { scroll-behavior: smooth; scroll-padding: 1rem }
 html, body { background: var(--paper) }
 
 .weight-light { --weight: #f5f1dc; --span: 0.55 }
@@ -115,5 +116,6 @@ main > section > :is(p, ol) { font-size: 1.22rem; line-height: 1.55 }
 }
 
 @media (prefers-reduced-motion: reduce) {
+  html { scroll-behavior: auto }
   *, ::before, ::after { animation: none !important; transition: none !important }
 }

@@ -1,4 +1,6 @@
 // The essay. Its figures are in views/, and what they show comes from lesson.stet.
+import ./lesson
+import ./views/answer { Answer }
 import ./views/board { Board }
 import ./views/challenge { Challenge }
 import ./views/opening { Opening }
@@ -60,5 +62,6 @@ view LimitSection() {
       ". Planners call this constrained position shifting. See how fast you can make the runway while you keep that promise, and then look at the answer."
     </p>
     <Challenge/>
+    if lesson.is_revealed { <Answer/> }
   </section>
 }

@@ -8,6 +8,7 @@ import ./rules/traffic { FlightId, Place }
 
 pub var order = Order.first_come()
 pub var limit: Limit = 1
+pub var is_revealed = false
 var history = undo.History<Order>.new()
 
 pub live can_undo = @history.can_undo()
@@ -23,3 +24,5 @@ pub fn move(id: FlightId, place: Place) { set_order(@order.moved(id, place)) }
 pub fn take_back() { @history.undo(edit @order) }
 
 pub fn set_limit(places: Limit) { @limit = places }
+
+pub fn toggle_answer() { @is_revealed = not @is_revealed }

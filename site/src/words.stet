@@ -50,6 +50,15 @@ pub fn worst_off(schedule: Schedule) -> Text {
   if names.size > 1 { "{names.size} aircraft" } else { name_list(names) }
 }
 
+pub fn winners_and_losers(schedule: Schedule) -> Text {
+  "Landing sooner: {names_going(schedule, :sooner)}. Waiting longer: {names_going(schedule, :later)}."
+}
+
+fn names_going(schedule: Schedule, way: Direction) -> Text {
+  going = landings(schedule).filter(landing => direction(landing.change) == way)
+  name_list(going.map(landing => landing.flight.name))
+}
+
 expect name_list(["Wren", "Gull", "Stork"]) == "Wren, Gull and Stork"
 expect [0, 59, 60, 785].map(clock) == ["0:00", "0:59", "1:00", "13:05"]
 expect [-20, 0, 70].map(change => difference(change)) == ["0:20 sooner", "no change", "1:10 later"]

@@ -1,4 +1,6 @@
 // What a schedule means for each flight, beside first come, first served.
+import fields
+
 import ./order { Order }
 import ./schedule { Schedule }
 import ./traffic { Flight, FlightId, Place, flight_count }
@@ -14,6 +16,8 @@ pub data Landing {
   shift: Int,
   change: Int,
 }
+
+pub Landing is fields.Fields
 
 pub fn landings(schedule: Schedule) -> List<Landing> {
   claim result.size == flight_count

@@ -31,8 +31,16 @@ pub view Challenge() {
     </Sortable>
     <div class="toolbar">
       <Verdict/>
+      <button class="primary" on.click={toggle_answer()}>
+        if lesson.is_revealed { "Hide the best order" } else { "Reveal the best order" }
+      </button>
     </div>
   </figure>
+}
+
+fn toggle_answer() {
+  lesson.toggle_answer()
+  if lesson.is_revealed { Window.scroll_into_view("comparison") }
 }
 
 view LimitPicker() {
