@@ -5,6 +5,7 @@ import ./views/board { Board }
 import ./views/challenge { Challenge }
 import ./views/opening { Opening }
 import ./views/pair { PairFigure }
+import ./views/race { Race }
 
 view Page() {
   <Opening/>
@@ -12,6 +13,7 @@ view Page() {
     <WakeSection/>
     <OrderSection/>
     <LimitSection/>
+    <RaceSection/>
   </main>
 }
 
@@ -63,5 +65,15 @@ view LimitSection() {
     </p>
     <Challenge/>
     if lesson.is_revealed { <Answer/> }
+  </section>
+}
+
+view RaceSection() {
+  <section>
+    <h2>"Watch them land"</h2>
+    <p>
+      "Here are the same eight aircraft on each runway, at sixty times real speed. None flies any faster, and none cuts a gap short. Only the order differs."
+    </p>
+    <Race/>
   </section>
 }

@@ -1,0 +1,32 @@
+.controls { display: flex; align-items: center; gap: 1rem }
+.controls button { flex: 0 0 6rem }
+.controls input { flex: 1; min-width: 0; max-width: none }
+.controls b { flex: 0 0 5ch; font-size: 1.6rem; text-align: end }
+
+.lane p { display: flex; justify-content: space-between; margin-bottom: 0.3rem }
+
+.sky {
+  --plane-size: 2.75rem;
+  display: grid;
+  grid-template-columns: 14% 1fr;
+  align-items: center;
+  height: 5rem;
+  overflow: clip;
+  border-radius: 0.5rem;
+  background: var(--night-raised);
+}
+
+.tarmac { height: 1.9rem }
+
+.line { position: relative }
+.line > span { position: absolute }
+.trail { height: 1rem; translate: 0 -50%; color: var(--wake) }
+.aircraft { translate: -50% -50% }
+.aircraft small { position: absolute; inset: 100% -1rem auto; font-size: 0.72rem; text-align: center }
+
+@media (max-width: 52rem) {
+  .sky { --plane-size: 1.6rem; height: 3rem }
+  .tarmac { height: 1.3rem }
+  .trail { height: 0.6rem }
+  .aircraft small { display: none }
+}

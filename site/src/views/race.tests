@@ -1,0 +1,64 @@
+import test_tabs { BrowserTab, css, open_tab, role, wait }
+
+import ./helpers { move_by_keys }
+
+with test_tabs
+
+fn tallies(tab: BrowserTab) -> List<Text> { tab.texts(css(".tally")) }
+
+fn timer(tab: BrowserTab) -> Text { tab.texts(role(:timer)).join("") }
+
+test "each runway counts its own landings, and the best order joins once it's revealed" {
+  tab = open_tab("/")
+  move_by_keys(tab, 1, 3)
+  expect tallies(tab) == ["1 of 8 down", "0 of 8 down"]
+  tab.click("Reveal the best order")
+  tab.type("Clock", "600")
+  expect timer(tab) == "10:00"
+  expect tallies(tab) == ["6 of 8 down", "7 of 8 down", "All down at 10:00"]
+}
+
+test "the race runs until the slowest order is down, and can be played again" {
+  tab = open_tab("/")
+  tab.set_frame_rate(10)
+  move_by_keys(tab, 8, 1)
+  tab.click("Play")
+  wait(14s)
+  expect tallies(tab) == ["All down at 13:00", "6 of 8 down"]
+  wait(3s)
+  expect timer(tab) == "15:20"
+  tab.click("Play")
+  wait(1s)
+  expect tallies(tab) == ["1 of 8 down", "0 of 8 down"]
+}
+
+test "pausing or moving the clock stops the race where it is" {
+  tab = open_tab("/")
+  tab.click("Play")
+  wait(2s)
+  tab.click("Pause")
+  paused_at = timer(tab)
+  wait(2s)
+  expect timer(tab) == paused_at and paused_at != "0:00"
+  tab.click("Play")
+  tab.type("Clock", "300")
+  wait(2s)
+  expect timer(tab) == "5:00"
+}
+
+test "changing an order in the middle of a race rewinds it" {
+  tab = open_tab("/")
+  tab.click("Play")
+  wait(2s)
+  move_by_keys(tab, 1, 2)
+  wait(1s)
+  expect timer(tab) == "0:00" and tab.is_visible("Play")
+}
+
+test "an aircraft reaches the runway at its landing time" {
+  tab = open_tab("/")
+  tab.type("Clock", "360")
+  runway = tab.bounding_boxes(css("#race .tarmac"))[0]
+  heron = tab.bounding_boxes(css("#race .aircraft", text: "Heron"))[0]
+  expect (heron.x + heron.width / 2.0 - runway.x - runway.width).abs() < 1.0
+}
