@@ -5,6 +5,7 @@ import ./views/board { Board }
 import ./views/challenge { Challenge }
 import ./views/opening { Opening }
 import ./views/pair { PairFigure }
+import ./views/prices { Prices }
 import ./views/race { Race }
 
 view Page() {
@@ -14,6 +15,7 @@ view Page() {
     <OrderSection/>
     <LimitSection/>
     <RaceSection/>
+    <PriceSection/>
   </main>
 }
 
@@ -75,5 +77,18 @@ view RaceSection() {
       "Here are the same eight aircraft on each runway, at sixty times real speed. None flies any faster, and none cuts a gap short. Only the order differs."
     </p>
     <Race/>
+  </section>
+}
+
+view PriceSection() {
+  <section>
+    <h2>"The price of a minute"</h2>
+    <p>
+      "A looser limit can never make the best order slower. But what does each extra place buy, and what does it cost whoever comes off worst?"
+    </p>
+    <Prices/>
+    <p>
+      "In busy traffic, the first place or two often buys most of the saving. After that, the runway tends to gain seconds while somebody loses minutes. Arithmetic can find the best order for any limit. Choosing the limit is a judgment about what’s fair."
+    </p>
   </section>
 }

@@ -1,0 +1,33 @@
+import test_tabs { css, open_tab }
+
+test "the chart is covered at first, and then prices every limit" with test_tabs {
+  tab = open_tab("/")
+  expect tab.count(css(".chart")) == 0
+  tab.click("Uncover the chart")
+  expect tab.texts(css(".chart .sooner")).join(" ") == "0:00 3:00 3:40 4:10 4:30 4:40 5:00 5:30"
+  expect tab.texts(css(".chart .later")).join(" ") == "0:00 1:10 1:20 3:10 4:10 5:10 6:10 7:30"
+
+  // The tallest bar is 150 pixels, so each pixel is three seconds.
+  expect tab.bounding_box(css(".chart :nth-child(2) .sooner i")).height.round() == 60.0
+  expect tab.bounding_box(css(".chart :nth-child(8) .later i")).height.round() == 150.0
+}
+
+test "picking a column sets the limit for the whole page" with test_tabs {
+  tab = open_tab("/")
+  tab.click("Reveal the best order")
+  tab.click("3 places: saves 4:10, worst setback 3:10")
+  expect tab.is_visible("The best order within 3 places")
+  expect tab.texts(css(".reading")) == [
+    "Allowing 3 places instead of 2 saves 0:30 more, and the worst setback grows from 1:20 to 3:10.",
+  ]
+}
+
+test "a looser limit can be no faster, and yet fairer" {
+  prices = [
+    Price { limit: 0, saved: 0, setback: 0 },
+    Price { limit: 1, saved: 60, setback: 90 },
+    Price { limit: 2, saved: 60, setback: 30 },
+  ]
+  expect reading(prices, 2)
+    == "Allowing 2 places instead of 1 saves no more time, and the worst setback falls from 1:30 to 0:30."
+}
