@@ -41,14 +41,15 @@ main {
 main > section { margin-top: 4.5rem }
 
 /* The essay's words keep to a narrow column, and its figures spread out past them. */
-main > section > :is(h2, p, ol) {
+main > section > :is(h2, p) {
   max-width: 41rem;
   margin: 1rem auto;
   font-family: var(--font-serif);
 }
 
 main > section > h2 { font-size: clamp(1.7rem, 4vw, 2.3rem); line-height: 1.15 }
-main > section > :is(p, ol) { font-size: 1.22rem; line-height: 1.55 }
+main > section > p { font-size: 1.22rem; line-height: 1.55 }
+main > section > .small-print { color: var(--muted-foreground); font: 0.9rem / 1.5 var(--font-sans) }
 
 .scope {
   /* The look and Stet's parts take their colors from these. */
@@ -73,9 +74,11 @@ main > section > :is(p, ol) { font-size: 1.22rem; line-height: 1.55 }
   print-color-adjust: exact;
 }
 
+.scope:focus { outline: none }
 .scope h3 { margin: 0; font: 600 1.1rem var(--font-sans) }
 .scope p { margin: 0 }
 .scope hgroup p { color: var(--night-muted) }
+.scope hgroup b { color: var(--night-text) }
 .scope figcaption { margin: 0; color: var(--night-muted); font-size: 0.85rem }
 
 .scope button[aria-pressed="true"]:not(.plain, .sortable-handle) { background: var(--night-text); color: var(--night) }

@@ -1,12 +1,17 @@
 // The essay. Its figures are in views/, and what they show comes from lesson.stet.
+import site
+
 import ./lesson
 import ./views/answer { Answer }
 import ./views/board { Board }
 import ./views/challenge { Challenge }
+import ./views/exercises { Exercises }
 import ./views/opening { Opening }
 import ./views/pair { PairFigure }
 import ./views/prices { Prices }
 import ./views/race { Race }
+
+const config = site.Config { base: "./" }
 
 view Page() {
   <Opening/>
@@ -16,6 +21,7 @@ view Page() {
     <LimitSection/>
     <RaceSection/>
     <PriceSection/>
+    <ClassroomSection/>
   </main>
 }
 
@@ -89,6 +95,19 @@ view PriceSection() {
     <Prices/>
     <p>
       "In busy traffic, the first place or two often buys most of the saving. After that, the runway tends to gain seconds while somebody loses minutes. Arithmetic can find the best order for any limit. Choosing the limit is a judgment about what’s fair."
+    </p>
+  </section>
+}
+
+view ClassroomSection() {
+  <section>
+    <h2>"For the classroom"</h2>
+    <p>
+      "Different traffic tells a different story. Pick one to start again with it. The page’s address keeps the choice, so everyone who opens your link gets the same eight aircraft."
+    </p>
+    <Exercises/>
+    <p class="small-print">
+      "The gaps and the flights on this page are invented, and aren’t for operational use. Real spacing also depends on speed, wind, visibility and departures."
     </p>
   </section>
 }

@@ -1,5 +1,54 @@
 // The traffic that a reader can choose from. Each aircraft is named for a bird of about its size.
-import ./traffic { Flight, Traffic }
+import random
+
+import ./traffic { Flight, Traffic, flight_count }
+import ./wake { Weight }
+
+// The same deal always gives the same traffic, so that a whole class can work on one.
+pub const deal_count = 9999
+pub type Deal = Int where 1 <= it <= deal_count
+
+pub type Scenario = morning | club | night | dealt(Deal)
+
+pub fn Scenario.traffic(self) -> Traffic {
+  match self {
+    :morning => morning_rush
+    :club => flying_club
+    :night => quiet_night
+    :dealt(deal) => dealt_traffic(deal)
+  }
+}
+
+pub fn Scenario.title(self) -> Text {
+  match self {
+    :morning => "Morning rush"
+    :club => "Flying club"
+    :night => "Quiet night"
+    :dealt(deal) => "Random traffic {deal}"
+  }
+}
+
+// The word that stands for it in the page's address.
+pub fn Scenario.word(self) -> Text {
+  claim Scenario.from_word(result) == self
+
+  match self {
+    :morning => "morning"
+    :club => "club"
+    :night => "night"
+    :dealt(deal) => "{deal}"
+  }
+}
+
+pub fn Scenario.from_word(word: Str) -> Scenario? {
+  if word.to_int() is some(number) { return :dealt(try Deal.of(number)) }
+  match word {
+    "morning" => :morning
+    "club" => :club
+    "night" => :night
+    else => none
+  }
+}
 
 pub const morning_rush = Traffic {
   flights: [
@@ -12,4 +61,48 @@ pub const morning_rush = Traffic {
     Flight { name: "Stork", weight: :heavy, ready: 170 },
     Flight { name: "Raven", weight: :medium, ready: 200 },
   ],
+}
+
+const flying_club = Traffic {
+  flights: [
+    Flight { name: "Condor", weight: :super, ready: 0 },
+    Flight { name: "Wren", weight: :light, ready: 30 },
+    Flight { name: "Gull", weight: :medium, ready: 50 },
+    Flight { name: "Finch", weight: :light, ready: 80 },
+    Flight { name: "Pipit", weight: :light, ready: 120 },
+    Flight { name: "Raven", weight: :medium, ready: 180 },
+    Flight { name: "Heron", weight: :heavy, ready: 200 },
+    Flight { name: "Robin", weight: :light, ready: 240 },
+  ],
+}
+
+const quiet_night = Traffic {
+  flights: [
+    Flight { name: "Owl", weight: :medium, ready: 0 },
+    Flight { name: "Heron", weight: :heavy, ready: 90 },
+    Flight { name: "Wren", weight: :light, ready: 240 },
+    Flight { name: "Condor", weight: :super, ready: 330 },
+    Flight { name: "Raven", weight: :medium, ready: 480 },
+    Flight { name: "Robin", weight: :light, ready: 600 },
+    Flight { name: "Stork", weight: :heavy, ready: 690 },
+    Flight { name: "Finch", weight: :light, ready: 880 },
+  ],
+}
+
+const fleet: List<(Text, Weight)> = [
+  ("Wren", :light), ("Finch", :light), ("Pipit", :light), ("Robin", :light),
+  ("Gull", :medium), ("Raven", :medium), ("Owl", :medium),
+  ("Heron", :heavy), ("Stork", :heavy), ("Swan", :heavy),
+  ("Condor", :super), ("Pelican", :super),
+]
+
+// The flights come 10 to 60 seconds apart, which is at least as fast as a runway can take them.
+fn dealt_traffic(deal: Deal) -> Traffic {
+  var rng = random.new(deal), flights = List<Flight>(), ready = 0
+  for (name, weight) in rng.sample(fleet, flight_count) {
+    flights.push(Flight { name, weight, ready: u16(ready) })
+    ready += 10 * (1 + rng.below(6))
+  }
+
+  Traffic { flights }
 }

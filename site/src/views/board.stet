@@ -29,7 +29,7 @@ pub view Board() {
   // room.
   live scale = scale_for(max(@shown.finish(), lesson.first_come.finish()))
 
-  <figure id="board" class="scope dark">
+  <figure id="board" class="scope dark" tabindex="-1">
     <Toolbar/>
     <Score schedule={@shown} baseline={lesson.first_come}/>
     <div>
@@ -53,8 +53,10 @@ pub view Board() {
 view Toolbar() {
   <div class="toolbar">
     <hgroup>
-      <h3>"Drag an aircraft up or down"</h3>
-      <p>"Every change is measured against first come, first served."</p>
+      <h3>{lesson.scenario.title()}</h3>
+      <p>
+        <b>"Drag a row up or down."</b>" Every change is measured against first come, first served."
+      </p>
     </hgroup>
     <HistoryButtons/>
   </div>

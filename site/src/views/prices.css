@@ -1,5 +1,3 @@
-#prices:focus { outline: none }
-
 i { background: currentColor }
 
 .chart { display: grid; grid-template: auto auto auto / repeat(8, minmax(0, 1fr)) }

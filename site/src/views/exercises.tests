@@ -1,0 +1,51 @@
+import test_tabs { css, open_tab }
+
+import ./helpers { board_button, move_by_keys, names }
+
+with test_tabs
+
+test "new traffic starts afresh, but keeps the limit" {
+  tab = open_tab("/")
+  move_by_keys(tab, 1, 2)
+  tab.click("2 places")
+  tab.click("Reveal the best order")
+  tab.click("Try Flying club")
+  expect names(tab) == "Condor Wren Gull Finch Pipit Raven Heron Robin"
+  expect tab.is_disabled(board_button("Undo")) and tab.is_visible("Reveal the best order")
+  expect tab.is_visible("Nobody moves more than 2 places")
+  expect tab.is_focused(css("#board"))
+}
+
+test "going back to the same traffic keeps the reader's work" {
+  tab = open_tab("/")
+  move_by_keys(tab, 1, 2)
+  tab.click("Back to Morning rush")
+  expect names(tab).starts_with("Wren Condor")
+}
+
+test "the flying club can save three minutes and set nobody back, as its card says" {
+  tab = open_tab("/?traffic=club")
+  tab.click("Reveal the best order")
+  expect tab.is_visible("1 place: saves 3:00, worst setback 0:00")
+}
+
+test "no limit saves a second on a quiet night, as its card says" {
+  tab = open_tab("/")
+  tab.click("Try Quiet night")
+  tab.click("Reveal the best order")
+  expect tab.texts(css(".chart .half")).join("") == "0:00".repeat(16)
+}
+
+test "a link to random traffic gives someone else the same aircraft" {
+  tab = open_tab("/")
+  tab.click("Deal new traffic")
+  first_deal = names(tab)
+  tab.click("Deal new traffic")
+  expect names(tab) != first_deal
+  student = open_tab(tab.address(), browser: "student")
+  expect student.texts(css(".strip")) == tab.texts(css(".strip"))
+}
+
+test "a mistyped link opens the morning rush" {
+  expect open_tab("/?traffic=99999").texts(css("#board h3")) == ["Morning rush"]
+}
