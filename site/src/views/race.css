@@ -8,20 +8,22 @@
 .sky {
   --plane-size: 2.75rem;
   display: grid;
-  grid-template-columns: 14% 1fr;
+  grid-template-columns: 9% 1fr;
   align-items: center;
   height: 5rem;
+  isolation: isolate;
   overflow: clip;
   border-radius: 0.5rem;
   background: var(--night-raised);
 }
 
-.tarmac { height: 1.9rem }
+/* A wake ends at touchdown, so the runway covers the trails but not the aircraft. */
+.tarmac { z-index: 1; height: 1.9rem }
 
 .line { position: relative }
 .line > span { position: absolute }
 .trail { height: 1rem; translate: 0 -50%; color: var(--wake) }
-.aircraft { translate: -50% -50% }
+.aircraft { z-index: 2; translate: -50% -50% }
 .aircraft small { position: absolute; inset: 100% -1rem auto; font-size: 0.72rem; text-align: center }
 
 @media (max-width: 52rem) {

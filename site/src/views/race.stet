@@ -95,28 +95,28 @@ pub view Race() {
 }
 
 view Lane(entrant: Entrant, now: Int, scale: Scale) {
-  live down = entrant.schedule.times.count(time => time <= now)
+  live landed = entrant.schedule.times.count(time => time <= now)
 
   <div class="lane">
     <p>
       <b>{entrant.label}</b>
-      if @down == flight_count {
-        <span class="tally sooner">"All down at {clock(entrant.schedule.finish())}"</span>
+      if @landed == flight_count {
+        <span class="tally sooner">"All landed by {clock(entrant.schedule.finish())}"</span>
       } else {
-        <span class="tally">"{@down} of {flight_count} down"</span>
+        <span class="tally">"{@landed} of {flight_count} landed"</span>
       }
     </p>
     <div class="sky" aria-hidden="true">
       <div class="tarmac"></div>
       // The whole line slides left, so each aircraft reaches the runway at its landing time.
-      <div class="line" style.translate="{-scale.percent(now)}%">
-        <Line schedule={entrant.schedule} scale={scale}/>
+      <div class="line" style.left="{-scale.percent(now)}%">
+        <Line schedule={entrant.schedule} now={now} scale={scale}/>
       </div>
     </div>
   </div>
 }
 
-view Line(schedule: Schedule, scale: Scale) {
+view Line(schedule: Schedule, now: Int, scale: Scale) {
   for landing in landings(schedule) {
     gap = gap_behind(schedule, landing.place)
     if gap > shortest_gap {
@@ -126,8 +126,17 @@ view Line(schedule: Schedule, scale: Scale) {
         style.width="{scale.percent(gap)}%"
       ></span>
     }
-    <span class="aircraft" style.left="{scale.percent(landing.time)}%">
+    <span
+      class="aircraft"
+      style.left="{scale.percent(landing.time)}%"
+      style.opacity="{opacity(now - landing.time)}%"
+    >
       <Plane weight={landing.flight.weight}/><small>{landing.flight.name}</small>
     </span>
   }
 }
+
+// An aircraft fades as it rolls out, and has gone before the next one can touch down.
+fn opacity(since_landing: Int) -> Int { (5 * (shortest_gap - since_landing)).clamp(0, 100) }
+
+expect [-300, 0, 50, 60].map(opacity) == [100, 100, 50, 0]

@@ -11,25 +11,25 @@ fn timer(tab: BrowserTab) -> Text { tab.texts(role(:timer)).join("") }
 test "each runway counts its own landings, and the best order joins once it's revealed" {
   tab = open_tab("/")
   move_by_keys(tab, 1, 3)
-  expect tallies(tab) == ["1 of 8 down", "0 of 8 down"]
+  expect tallies(tab) == ["1 of 8 landed", "0 of 8 landed"]
   tab.click("Reveal the best order")
   tab.type("Clock", "600")
   expect timer(tab) == "10:00"
-  expect tallies(tab) == ["6 of 8 down", "7 of 8 down", "All down at 10:00"]
+  expect tallies(tab) == ["6 of 8 landed", "7 of 8 landed", "All landed by 10:00"]
 }
 
-test "the race runs until the slowest order is down, and can be played again" {
+test "the race runs until the slowest order has landed, and can be played again" {
   tab = open_tab("/")
   tab.set_frame_rate(10)
   move_by_keys(tab, 8, 1)
   tab.click("Play")
   wait(14s)
-  expect tallies(tab) == ["All down at 13:00", "6 of 8 down"]
+  expect tallies(tab) == ["All landed by 13:00", "6 of 8 landed"]
   wait(3s)
   expect timer(tab) == "15:20"
   tab.click("Play")
   wait(1s)
-  expect tallies(tab) == ["1 of 8 down", "0 of 8 down"]
+  expect tallies(tab) == ["1 of 8 landed", "0 of 8 landed"]
 }
 
 test "pausing or moving the clock stops the race where it is" {
