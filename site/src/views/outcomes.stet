@@ -13,7 +13,7 @@ pub view Outcomes(schedule: Schedule) {
     column("place", "Lands"),
     column("shift", "Moves"),
     column("time", "Was → now"),
-    column("change", "Gains or loses"),
+    column("change", "Change"),
   ]
   live outcomes =
     data_table.table(@rows, landing => "{landing.id}", @columns, default_sort: "place")

@@ -12,7 +12,7 @@
 
 .picture > span { position: absolute; transition: left 0.5s, width 0.5s, height 0.5s }
 .aircraft { top: 50%; translate: -50% -50% }
-.aircraft b { position: absolute; inset: auto -1rem 105%; text-align: center }
+.aircraft b { position: absolute; inset: auto 0 105%; text-align: center }
 
 .trail {
   top: 50%;
@@ -49,4 +49,8 @@
 @media (max-width: 62rem) {
   #pair { grid-template-columns: minmax(0, 1fr); gap: 1.5rem }
   .picture { --plane-size: min(7.5rem, 18vw) }
+}
+
+@media (max-width: 22rem) {
+  #pair :global(:is(th, td)) { padding-inline: 0.1rem; font-size: 0.8rem }
 }

@@ -8,5 +8,6 @@ dd { margin: 0 }
 @media (max-width: 44rem) {
   .score { gap: 0.25rem; font-size: 0.72rem }
   .score > div { padding-left: 0.35rem }
+  dt { font-size: inherit }
   .figure { font-size: 1.35rem }
 }

@@ -17,6 +17,7 @@
 .lane > .aircraft { translate: -50% -50%; filter: drop-shadow(0 0 3px var(--night)) }
 
 .key > i { position: relative }
+.key > .waiting { margin-left: 0.35rem }
 
 .waiting {
   height: 0.7rem;
@@ -48,5 +49,5 @@
 
 @media (max-width: 44rem) {
   .lane { --plane-size: 1.7rem }
-  .gap small { inset: auto 0 85% auto }
+  .gap small { margin-left: 0.1rem }
 }

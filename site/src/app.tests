@@ -1,0 +1,48 @@
+import test_tabs { css, open_blank_tab, open_tab, wait }
+
+import ./views/helpers { names }
+
+with test_tabs
+
+test "the whole page fits a small phone, a tablet and a projector" {
+  tab = open_tab("/")
+  tab.click("Reveal the best order")
+  for width in [320, 375, 720, 1024] {
+    tab.resize(width, 800)
+    expect not tab.overflows_horizontally(css("html"))
+    for box in tab.bounding_boxes(css("table")) { expect box.x + box.width <= F64(width) }
+  }
+}
+
+test "a finger can move a row, and a touch that's interrupted moves nothing" {
+  tab = open_blank_tab()
+  tab.add_touch_screen()
+  tab.visit("/")
+  tab.resize(375, 3200)
+  for is_interrupted in [true, false] {
+    tab.finger_down(css(".strips"), 150.0, 20.0)
+    wait(600ms)
+    tab.finger_move(css(".strips"), 150.0, 75.0)
+    wait(100ms)
+    if is_interrupted { tab.cancel_touch() } else { tab.finger_up() }
+    wait(400ms)
+    expect names(tab).starts_with(if is_interrupted { "Condor Wren" } else { "Wren Condor" })
+  }
+}
+
+test "a row that's left lifted doesn't carry over into new traffic" {
+  tab = open_tab("/")
+  tab.press_in(css("#board li:first-child .sortable-handle"), "space")
+  tab.press("down")
+  tab.click("Try Quiet night")
+  expect names(tab) == "Owl Heron Wren Condor Raven Robin Stork Finch"
+  expect tab.texts(css(".strip .when small")).all(change => change == "no change")
+}
+
+test "random use never breaks the page" {
+  set_time_limit(120s)
+  tab = open_tab("/")
+  tab.set_frame_rate(10)
+  tab.click("Reveal the best order")
+  tab.run_random_steps(60)
+}
