@@ -111,7 +111,7 @@ main > section > .small-print { color: var(--muted-foreground); font: 0.9rem / 1
   position: absolute;
   inset: 0;
   background: linear-gradient(90deg, currentColor, color-mix(in srgb, currentColor 45%, transparent));
-  mask: url(/wake.svg) 0 0 / auto 100% repeat-x;
+  mask: url(./wake.svg) 0 0 / auto 100% repeat-x;
 }
 
 @media (max-width: 44rem) {

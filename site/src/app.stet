@@ -34,7 +34,7 @@ view WakeSection() {
       ". The heavier the aircraft, the harder they spin. The lighter the one that follows, the more easily they roll it over."
     </p>
     <p>
-      "So controllers leave a gap, and its length depends on who is in front. Swap these two, and watch what happens to it."
+      "So controllers sort aircraft by weight, from a Light four-seater to a double-deck Super, and leave a gap that suits each pair. Swap these two, and watch what happens to it."
     </p>
     <PairFigure/>
   </section>
@@ -52,6 +52,9 @@ view OrderSection() {
       "The amber stripes are time when the runway is empty only because of wake. Find a small aircraft stuck behind a large one, and let it go first. Then watch the change pass down the line."
     </p>
     <Board/>
+    <p class="small-print">
+      "On a touch screen, rest a finger on a row to lift it. With a keyboard, go to a row’s handle, press Space, use the arrow keys, and press Space again."
+    </p>
     <p>
       "Keep an eye on the "
       <em>"worst setback"</em>

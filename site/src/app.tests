@@ -4,6 +4,13 @@ import ./views/helpers { names }
 
 with test_tabs
 
+test "the opening's button goes to the timeline" {
+  tab = open_tab("/")
+  tab.set_reduced_motion(true)
+  tab.click("Skip to the runway ↓")
+  expect 0.0 <= tab.bounding_box(css("#board")).y <= 20.0
+}
+
 test "the whole page fits a small phone, a tablet and a projector" {
   tab = open_tab("/")
   tab.click("Reveal the best order")

@@ -50,6 +50,11 @@ pub view Board() {
   </figure>
 }
 
+pub fn go_to_board() {
+  Window.focus("board")
+  Window.scroll_to("board")
+}
+
 view Toolbar() {
   <div class="toolbar">
     <hgroup>

@@ -11,6 +11,7 @@
 .exercises button { align-self: start }
 
 .fleet { --plane-size: 2.1rem; display: flex }
+.fleet b { width: var(--plane-size); color: var(--night-muted); font-size: 1.2rem; line-height: var(--plane-size); text-align: center }
 
 @media (max-width: 44rem) {
   .exercises article { border-radius: 0.75rem }

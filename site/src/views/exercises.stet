@@ -1,6 +1,8 @@
 // Other traffic to try, each with a question to talk over.
 import ../lesson
 import ../rules/scenario { Scenario, deal_count }
+import ../rules/traffic { flight_count }
+import ./board { go_to_board }
 import ./plane { Plane }
 
 pub view Exercises() {
@@ -9,15 +11,18 @@ pub view Exercises() {
       "You’re flying Condor, and you got here first. What’s the largest limit that you’d call fair?"
     </Exercise>
     <Exercise scenario={Scenario.club}>
-      "Does moving back always mean landing later? Try to save three minutes and set nobody back."
+      "Does moving back always mean landing later? Try to save three minutes without delaying anyone."
     </Exercise>
     <Exercise scenario={Scenario.night}>
       "The gaps are the same as ever, but no limit saves a second. What’s holding the runway up?"
     </Exercise>
     <article class="scope dark">
       <h3>"Random traffic"</h3>
+      <div class="fleet" aria-hidden="true">
+        for slot in 0..flight_count key slot { <b>"?"</b> }
+      </div>
       <p>
-        "Get eight aircraft that nobody has prepared for. Guess who’ll be sent to the back before you look."
+        "Get eight aircraft that you haven’t seen before. Guess who’ll be sent to the back before you look."
       </p>
       <button on.click={start(:dealt(1 + Random.below(deal_count)))}>"Deal new traffic"</button>
     </article>
@@ -43,6 +48,5 @@ view Exercise(scenario: Scenario, children: view()) {
 
 fn start(scenario: Scenario) {
   lesson.choose(scenario)
-  Window.focus("board")
-  Window.scroll_to("board")
+  go_to_board()
 }

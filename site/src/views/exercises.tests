@@ -23,7 +23,7 @@ test "going back to the same traffic keeps the reader's work" {
   expect names(tab).starts_with("Wren Condor")
 }
 
-test "the flying club can save three minutes and set nobody back, as its card says" {
+test "the flying club can save three minutes without delaying anyone, as its card says" {
   tab = open_tab("/?traffic=club")
   tab.click("Reveal the best order")
   expect tab.is_visible("1 place: saves 3:00, worst setback 0:00")

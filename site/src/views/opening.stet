@@ -1,4 +1,5 @@
 import ../rules/wake { Weight }
+import ./board { go_to_board }
 import ./plane { Plane }
 
 // The title, over a picture of three aircraft on their way to a runway.
@@ -9,6 +10,7 @@ pub view Opening() {
       <p>
         "Eight aircraft want one runway. Taking them as they come is fair, and slow. How much time can a better order save, and who pays for it?"
       </p>
+      <p><button on.click={go_to_board()}>"Skip to the runway ↓"</button></p>
     </hgroup>
     <div class="approach" aria-hidden="true">
       <div class="tarmac"></div>

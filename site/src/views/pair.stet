@@ -30,7 +30,9 @@ pub view PairFigure() {
     <div class="gaps">
       <hgroup>
         <h3>"The gap between landings"</h3>
-        <p>"Pick any pair. The one behind is along the top."</p>
+        <p>
+          "These are invented, in minutes and seconds. Pick any pair. The aircraft behind is along the top."
+        </p>
       </hgroup>
       <GapTable chosen={edit @pair}/>
     </div>
