@@ -7,10 +7,9 @@ pub type Use = landing | wake | idle
 
 pub data Stretch { use: Use, from: Int, to: Int }
 
-// After each landing, the runway is busy for a minute. Then it's closed to the next aircraft until
-// the wake has faded, and then it's idle if that aircraft still hasn't arrived. A stretch may be
-// empty, so every schedule has the same number of them, and a drawing can slide from one to
-// another.
+// After each landing, the runway is busy for a minute, and then idle until the next aircraft could
+// be there. Only what's left is lost to wake, since a wake costs nothing while nobody is waiting. A
+// stretch may be empty, so every schedule has as many, and a drawing can slide from one to another.
 pub fn stretches(schedule: Schedule) -> List<Stretch> {
   claim result.size == 3 * flight_count - 2
   claim result[0].from == 0 and result[result.size - 1].to == schedule.finish()
@@ -21,10 +20,10 @@ pub fn stretches(schedule: Schedule) -> List<Stretch> {
   for place in 1..flight_count {
     touchdown = schedule.times[place - 1]
     vacated = touchdown + shortest_gap
-    calm = calm_for(schedule, place)
+    wanted = max(vacated, schedule.traffic.ready(schedule.order.ids[place]))
     found.push(Stretch { use: :landing, from: touchdown, to: vacated })
-    found.push(Stretch { use: :wake, from: vacated, to: calm })
-    found.push(Stretch { use: :idle, from: calm, to: schedule.times[place] })
+    found.push(Stretch { use: :idle, from: vacated, to: wanted })
+    found.push(Stretch { use: :wake, from: wanted, to: schedule.times[place] })
   }
 
   found
