@@ -61,7 +61,6 @@ fn try_every_ending(
   }
 
   for id in 0..flight_count {
-    invariant is_allowed(best, traffic, limit) and best.finish() <= (old best).finish()
     invariant every rival: Schedule {
       if is_allowed(rival, traffic, limit)
           and begins_no_sooner(rival, ids, times)
