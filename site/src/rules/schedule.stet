@@ -11,7 +11,9 @@ pub type Schedule {
 }
   claim @times.size == flight_count
   // Nobody lands before they could arrive.
-  claim every place in 0..flight_count { @times[place] >= @traffic.ready(@order.ids[place]) }
+  claim every place in 0..flight_count {
+    @times[place] >= @traffic.flights[@order.ids[place]].ready
+  }
   // Everybody keeps the table's gap behind every earlier aircraft.
   claim every later in 0..flight_count {
     every earlier in 0..later {
@@ -63,7 +65,7 @@ pub fn soonest_landing(traffic: Traffic, ahead: [FlightId], times: [Int], id: Fl
 }
 
 pub fn Schedule.finish(self) -> Int {
-  claim every time in @times { time <= result }
+  claim @times.has(result) and every time in @times { time <= result }
 
   @times[flight_count - 1]
 }
@@ -91,4 +93,11 @@ pub fn Schedule.worst_setback(self, baseline: Schedule) -> Int {
 // Whatever the table says, two aircraft are never on the runway in the same minute.
 pub proof fn runway_is_never_shared(schedule: Schedule, one: FlightId, other: FlightId) {
   claim one == other or (schedule.time_of(one) - schedule.time_of(other)).abs() >= 60
+}
+
+// This names the weights itself, so it would fail if a leader and a follower were ever mixed up.
+pub proof fn light_aircraft_stay_well_back(schedule: Schedule, large: FlightId, light: FlightId) {
+  require schedule.traffic.flights[large].weight is :heavy | :super
+  require schedule.traffic.flights[light].weight == :light
+  claim not (0 <= schedule.time_of(light) - schedule.time_of(large) < 180)
 }
