@@ -37,6 +37,9 @@ view WakeSection() {
       "So controllers sort aircraft by weight, from a Light four-seater to a double-deck Super, and leave a gap that suits each pair. Swap these two, and watch what happens to it."
     </p>
     <PairFigure/>
+    <p>
+      "A gap still counts when another aircraft lands in the middle of it. Put a Medium between a Super and a Light, and the Light has to stay its full four minutes behind the Super."
+    </p>
   </section>
 }
 

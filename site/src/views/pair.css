@@ -7,7 +7,7 @@
   --plane-size: 7.5rem;
   position: relative;
   height: calc(var(--plane-size) + 6.5rem);
-  margin-inline: calc(var(--plane-size) / 2);
+  margin: 0 calc(var(--plane-size) / 2) 0.75rem;
 }
 
 .picture > span { position: absolute; transition: left 0.5s, width 0.5s, height 0.5s }
