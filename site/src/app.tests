@@ -53,3 +53,18 @@ test "random use never breaks the page" {
   tab.click("Reveal the best order")
   tab.run_random_steps(60)
 }
+
+test "every figure draws the reader's new leader with its own name and shape" {
+  tab = open_tab("/")
+  tab.click("Reveal the best order")
+  tab.click("Make it my order")
+  for leader in [
+    ".strips li:first-child",
+    ".cards li:first-child",
+    ".outcomes tbody tr:has(.plane)",
+    "#race .lane:nth-child(3) .aircraft",
+  ] {
+    expect tab.texts(css(leader))[0].contains("Wren")
+    expect tab.texts(css("{leader}:has(.plane.weight-light)"))[0].contains("Wren")
+  }
+}

@@ -44,6 +44,13 @@ test "the answer says who gains and who waits" {
   ]
 }
 
+test "the table can be sorted by who gains the most" {
+  tab = revealed()
+  tab.click(css(".outcomes th:last-child button"))
+  expect tab.texts(css(".outcomes .who b")).join(" ")
+    == "Raven Wren Heron Pipit Gull Stork Finch Condor"
+}
+
 test "the answer follows the limit" {
   tab = revealed()
   tab.click("7 places")
@@ -67,6 +74,7 @@ test "both runways, the threads and the bars are drawn to scale" {
   wait(1s)
   expect moments(tab, "#comparison", ".before .aircraft") == [0, 240, 300, 360, 540, 600, 660, 780]
   expect moments(tab, "#comparison", ".after .aircraft") == [70, 10, 360, 180, 420, 480, 600, 540]
+  expect moments(tab, "#comparison", ".finish") == [780, 600]
   expect spans(tab, "#comparison", ".saved") == [(600, 780)]
   expect spans(tab, "#comparison", ".threads .later") == [(0, 70), (300, 360)]
 

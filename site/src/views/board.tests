@@ -62,6 +62,8 @@ test "a drag shows its result before the drop, and keeps it afterward" {
   tab = open_tab("/")
   hold_condor_over_third_place(tab)
   expect score(tab).starts_with("11:00, 2:00 sooner") and tab.is_disabled(board_button("Undo"))
+  expect tab.name_of(css("#board .runway-bar")) == "Runway time: landing 7:00, wake 3:50, idle 0:10"
+  expect tab.texts(css(".strip .gap small")) == ["1:50", "3:00", "2:00"]
   tab.pointer_up()
   expect names(tab) == "Wren Finch Condor Heron Pipit Gull Stork Raven"
   expect score(tab).starts_with("11:00, 2:00 sooner")
