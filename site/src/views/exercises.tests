@@ -46,6 +46,17 @@ test "a link to random traffic gives someone else the same aircraft" {
   expect student.texts(css(".strip")) == tab.texts(css(".strip"))
 }
 
+test "a link on a handout opens the flights that it always has" {
+  tab = open_tab("/?traffic=77")
+  expect tab.texts(css("#board h3")) == ["Random traffic 77"]
+  expect names(tab) == "Raven Robin Heron Pelican Pipit Owl Wren Condor"
+  expect tab.texts(css(".strip .who small")).join(" ")
+    == "Medium Light Heavy Super Light Medium Light Super"
+  for row, ready in ["0:00", "0:40", "1:10", "2:10", "2:20", "2:40", "2:50", "3:30"] {
+    expect tab.name_of(css("#board li:nth-child({row + 1}) .lane")).starts_with("Ready at {ready},")
+  }
+}
+
 test "a mistyped link opens the morning rush" {
   expect open_tab("/?traffic=99999").texts(css("#board h3")) == ["Morning rush"]
 }
