@@ -19,6 +19,11 @@ pub data Landing {
 
 pub Landing is fields.Fields
 
+// How much later a flight lands than it would under first come, first served.
+pub spec fn change_for(schedule: Schedule, id: FlightId) -> Int {
+  schedule.time_of(id) - Schedule(schedule.traffic, Order.first_come()).time_of(id)
+}
+
 pub fn landings(schedule: Schedule) -> List<Landing> {
   claim result.size == flight_count
   claim every place, landing in result {
@@ -27,6 +32,15 @@ pub fn landings(schedule: Schedule) -> List<Landing> {
       and landing.place == place
       and landing.time == schedule.times[place]
   }
+
+  claim every landing in result {
+    landing.flight.ready + landing.wait == landing.time
+      and Order.first_come().place_of(landing.id) + landing.shift == landing.place
+      and landing.change == change_for(schedule, landing.id)
+  }
+
+  // Nobody is shown as having waited for less than no time, or as losing more than they've waited.
+  claim every landing in result { landing.wait >= max(landing.change, 0) }
 
   first_come = Schedule(schedule.traffic, Order.first_come())
   var found = List<Landing>()

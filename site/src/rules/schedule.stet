@@ -70,15 +70,27 @@ pub fn Schedule.finish(self) -> Int {
   @times[flight_count - 1]
 }
 
-pub fn Schedule.time_of(self, id: FlightId) -> Int { @times[@order.place_of(id)] }
+pub fn Schedule.time_of(self, id: FlightId) -> Int {
+  claim every place, lander in @order.ids {
+    if lander == id { result == @times[place] }
+  }
+
+  @times[@order.place_of(id)]
+}
 
 pub fn Schedule.wait_of(self, id: FlightId) -> Int {
   claim result >= 0
+  claim @traffic.flights[id].ready + result == @time_of(id)
 
   @time_of(id) - @traffic.ready(id)
 }
 
-pub fn Schedule.total_wait(self) -> Int { @order.ids.sum(id => @wait_of(id)) }
+pub fn Schedule.total_wait(self) -> Int {
+  claim result == range_list(0, flight_count)
+    .sum(place => @times[place] - @traffic.flights[@order.ids[place]].ready)
+
+  @order.ids.sum(id => @wait_of(id))
+}
 
 // The most that any one flight lands later than it does in `baseline`, or 0 if none does.
 pub fn Schedule.worst_setback(self, baseline: Schedule) -> Int {

@@ -17,8 +17,16 @@ pub data Traffic { flights: List<Flight> }
   where flights.size == flight_count
     and every i in 1..flights.size { flights[i - 1].ready <= flights[i].ready }
 
-pub fn Traffic.ready(self, id: FlightId) -> Int { @flights[id].ready }
+// A Schedule's claims are written in terms of these two, so a slip here would change the rules
+// along with the code. Their own claims hold them still.
+pub fn Traffic.ready(self, id: FlightId) -> Int {
+  claim result == @flights[id].ready
+
+  @flights[id].ready
+}
 
 pub fn Traffic.gap(self, leader: FlightId, follower: FlightId) -> wake.Gap {
+  claim result == wake.gap(@flights[leader].weight, @flights[follower].weight)
+
   wake.gap(@flights[leader].weight, @flights[follower].weight)
 }
