@@ -1,17 +1,11 @@
 // How times and changes are put into words.
-import ./rules/landing { landings }
+import ./rules/landing { Direction, direction, hardest_hit, landings_going }
 import ./rules/schedule { Schedule }
 
 pub fn clock(seconds: Int) -> Text {
   require seconds >= 0
 
   "{seconds / 60}:{(seconds % 60).zero_pad(2)}"
-}
-
-pub type Direction = sooner | same | later
-
-pub fn direction(change: Int) -> Direction {
-  if change < 0 { :sooner } else if change == 0 { :same } else { :later }
 }
 
 // Gives "1:10 later" or "0:20 sooner", unless other words are passed.
@@ -44,9 +38,7 @@ pub fn name_list(names: [Text]) -> Text {
 
 // Names whoever loses the most time against first come, first served.
 pub fn worst_off(schedule: Schedule) -> Text {
-  losers = landings(schedule).filter(landing => landing.change > 0)
-  worst = losers.map(landing => landing.change).max()
-  names = losers.filter(landing => landing.change == worst).map(landing => landing.flight.name)
+  names = hardest_hit(schedule).map(landing => landing.flight.name)
   if names.size > 1 { "{names.size} aircraft" } else { name_list(names) }
 }
 
@@ -55,8 +47,7 @@ pub fn winners_and_losers(schedule: Schedule) -> Text {
 }
 
 fn names_going(schedule: Schedule, way: Direction) -> Text {
-  going = landings(schedule).filter(landing => direction(landing.change) == way)
-  name_list(going.map(landing => landing.flight.name))
+  name_list(landings_going(schedule, way).map(landing => landing.flight.name))
 }
 
 expect name_list(["Wren", "Gull", "Stork"]) == "Wren, Gull and Stork"

@@ -59,3 +59,47 @@ pub fn landings(schedule: Schedule) -> List<Landing> {
 
   found
 }
+
+pub type Direction = sooner | same | later
+
+pub fn direction(change: Int) -> Direction {
+  claim (result == :sooner) == (change < 0) and (result == :later) == (change > 0)
+
+  if change < 0 { :sooner } else if change == 0 { :same } else { :later }
+}
+
+// Those who land sooner than under first come, first served, or later, or at the same time.
+pub fn landings_going(schedule: Schedule, way: Direction) -> List<Landing> {
+  claim are_from(result, schedule)
+  claim every id in 0..flight_count {
+    is_listed(id, result) == (direction(change_for(schedule, id)) == way)
+  }
+
+  landings(schedule).filter(landing => direction(landing.change) == way)
+}
+
+// Whoever loses the most time. Several may tie, and it's empty if nobody loses any.
+pub fn hardest_hit(schedule: Schedule) -> List<Landing> {
+  claim are_from(result, schedule)
+  claim every id in 0..flight_count {
+    is_listed(id, result) == (0 < change_for(schedule, id) == setback_of(schedule))
+  }
+
+  worst = schedule.worst_setback(Schedule(schedule.traffic, Order.first_come()))
+  landings(schedule).filter(landing => 0 < landing.change == worst)
+}
+
+// The most that anyone loses against first come, first served.
+pub spec fn setback_of(schedule: Schedule) -> Int {
+  schedule.worst_setback(Schedule(schedule.traffic, Order.first_come()))
+}
+
+// Whether these are some of the schedule's landings, with none repeated.
+pub spec fn are_from(chosen: [Landing], schedule: Schedule) -> Bool {
+  chosen.all_distinct(landing => landing.id)
+    and every landing in chosen { landings(schedule).has(landing) }
+}
+
+pub spec fn is_listed(id: FlightId, chosen: [Landing]) -> Bool {
+  any landing in chosen { landing.id == id }
+}

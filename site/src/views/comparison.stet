@@ -1,7 +1,7 @@
 // Two runways, one above the other, with a thread that follows each flight between them.
-import ../rules/landing { landings }
+import ../rules/landing { direction, landings }
 import ../rules/schedule { Schedule }
-import ../words { clock, direction }
+import ../words { clock }
 import ./plane { Plane }
 import ./timeline { Axis, RunwayBar, Scale, scale_for }
 

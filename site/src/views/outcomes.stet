@@ -1,9 +1,9 @@
 // A table of what an order does to each flight.
 import extra/data_table { column }
 
-import ../rules/landing { Landing, landings }
+import ../rules/landing { Landing, direction, landings }
 import ../rules/schedule { Schedule }
-import ../words { clock, difference, direction }
+import ../words { clock, difference }
 import ./plane { Plane }
 
 pub view Outcomes(schedule: Schedule) {

@@ -1,8 +1,9 @@
 // A chart with a column for each limit: the time that it saves, above the setback that it causes.
 import ../lesson
+import ../rules/landing { direction }
 import ../rules/price { Price, price_of }
 import ../rules/traffic { flight_count }
-import ../words { clock, direction, places }
+import ../words { clock, places }
 
 pub view Prices() {
   <figure id="prices" class="scope dark" tabindex="-1">

@@ -1,6 +1,7 @@
+import ../rules/landing { direction }
 import ../rules/runway { time_spent }
 import ../rules/schedule { Schedule }
-import ../words { clock, difference, direction }
+import ../words { clock, difference }
 
 // The four figures by which an order is judged.
 pub view Score(schedule: Schedule, baseline: Schedule) {

@@ -1,6 +1,6 @@
-import ../rules/landing { Landing }
+import ../rules/landing { Landing, direction }
 import ../rules/wake { shortest_gap }
-import ../words { clock, difference, direction }
+import ../words { clock, difference }
 import ./plane { Plane }
 import ./timeline { Scale }
 
