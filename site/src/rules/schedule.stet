@@ -1,6 +1,9 @@
 // When each flight lands, once the order has been chosen.
 import ./order { Order }
 import ./traffic { FlightId, Traffic, flight_count }
+import ./wake { longest_gap }
+
+const one_day = 24 * 60 * 60
 
 // `times` has the landing time for each place. The page only ever draws a Schedule, so these claims
 // cover first come, first served, the reader's order and the revealed one alike.
@@ -20,6 +23,9 @@ pub type Schedule {
       @times[later] - @times[earlier] >= @traffic.gap(@order.ids[earlier], @order.ids[later])
     }
   }
+  // This keeps totals from overflowing. Any order of any traffic can land within a day, so it only
+  // leaves out schedules that are slower than all of those.
+  claim every time in @times { time < one_day }
 
 // Lands each flight in turn, as soon as the rules allow.
 pub fn Schedule.new(traffic: Traffic, order: Order) -> Schedule {
@@ -33,11 +39,17 @@ pub fn Schedule.new(traffic: Traffic, order: Order) -> Schedule {
   }
 
   claim every rival: Schedule {
-    if rival.traffic == traffic and rival.order == order { result.finish() <= rival.finish() }
+    if rival.traffic == traffic and rival.order == order {
+      result.finish() <= rival.finish()
+        and every place in 0..flight_count { result.times[place] <= rival.times[place] }
+    }
   }
+
+  claim never panics
 
   var times = List<Int>()
   for place, id in order.ids {
+    invariant are_prompt(times)
     invariant every rival: Schedule {
       if rival.traffic == traffic and rival.order == order {
         every i in 0..place { times[i] <= rival.times[i] }
@@ -50,9 +62,17 @@ pub fn Schedule.new(traffic: Traffic, order: Order) -> Schedule {
   Schedule { traffic, order, times }
 }
 
+// Whether each time is no later than the last flight could arrive, plus the longest gap for each
+// flight ahead of it.
+pub spec fn are_prompt(times: [Int]) -> Bool {
+  every place, time in times { time <= u16.max_value() + place * longest_gap }
+}
+
 // The soonest that a flight can land behind the flights `ahead`, which land at `times`.
 pub fn soonest_landing(traffic: Traffic, ahead: [FlightId], times: [Int], id: FlightId) -> Int {
   require ahead.size == times.size
+  proved require are_prompt(times)
+  claim result <= u16.max_value() + times.size * longest_gap
   claim result >= traffic.ready(id)
   claim every i in 0..ahead.size { result >= times[i] + traffic.gap(ahead[i], id) }
   claim result == traffic.ready(id)
@@ -81,13 +101,20 @@ pub fn Schedule.time_of(self, id: FlightId) -> Int {
 pub fn Schedule.wait_of(self, id: FlightId) -> Int {
   claim result >= 0
   claim @traffic.flights[id].ready + result == @time_of(id)
+  claim never panics
 
   @time_of(id) - @traffic.ready(id)
 }
 
+// The time from when each flight could land until it does, all added up.
+pub spec fn waiting_in(schedule: Schedule) -> Int {
+  (flights, ids) = (schedule.traffic.flights, schedule.order.ids)
+  range_list(0, flight_count).sum(place => schedule.times[place] - flights[ids[place]].ready)
+}
+
 pub fn Schedule.total_wait(self) -> Int {
-  claim result == range_list(0, flight_count)
-    .sum(place => @times[place] - @traffic.flights[@order.ids[place]].ready)
+  claim result == waiting_in(self)
+  claim never panics
 
   @order.ids.sum(id => @wait_of(id))
 }
@@ -96,6 +123,8 @@ pub fn Schedule.total_wait(self) -> Int {
 pub fn Schedule.worst_setback(self, baseline: Schedule) -> Int {
   claim every id in 0..flight_count { @time_of(id) - baseline.time_of(id) <= result }
   claim result == 0 or any id in 0..flight_count { @time_of(id) - baseline.time_of(id) == result }
+  claim result >= 0
+  claim never panics
 
   var worst = 0
   for id in 0..flight_count { worst = max(worst, @time_of(id) - baseline.time_of(id)) }

@@ -1,5 +1,5 @@
 import ./helpers { traffic_of }
-import ./scenario { morning_rush }
+import ./scenario { Scenario, morning_rush }
 import ./wake { Weight }
 
 // These answers came from a separate program.
@@ -58,7 +58,7 @@ fn expect_the_models_cost(traffic: Traffic, limit: Limit) {
     == model_cost(traffic, found)
 }
 
-// The model is too slow to try the loose limits on hundreds of inputs. The next test has those.
+// The model is too slow to try the loose limits on hundreds of inputs. The next tests have those.
 type TightLimit = Int where 0 <= it <= 2
 
 test "ties go to the fairest order" (weights: [Weight; 8], pauses: [u8; 8], limit: TightLimit) {
@@ -67,4 +67,20 @@ test "ties go to the fairest order" (weights: [Weight; 8], pauses: [u8; 8], limi
 
 test "ties go to the fairest order at every limit of the morning rush" {
   expect_the_models_cost(morning_rush, each(0..8))
+}
+
+test "ties go to the fairest order at the loose limits of other traffic" {
+  set_time_limit(120s)
+  expect_the_models_cost(each(Scenario.club, :night, :dealt(77)).traffic(), each(3..8))
+}
+
+test "ties go to the fairest order when everyone comes at once, as late as they can" {
+  crowd = Traffic {
+    flights: morning_rush.flights.map(flight => traffic.Flight {
+      ..flight,
+      ready: u16.max_value(),
+    }),
+  }
+
+  expect_the_models_cost(crowd, each(1, 4, 7))
 }
