@@ -1,11 +1,25 @@
 // Where the runway's time goes, from the start until the last landing.
+import ./order { Order }
 import ./schedule { Schedule }
-import ./traffic { Place, flight_count }
+import ./traffic { Place, Traffic, flight_count }
 import ./wake { shortest_gap }
 
 pub type Use = landing | wake | idle
 
 pub data Stretch { use: Use, from: Int, to: Int }
+
+// What someone who watched the runway would say of one second, before the last landing.
+pub spec fn use_at(schedule: Schedule, second: Int) -> Use {
+  if any time in schedule.times { time <= second < time + 60 } { return :landing }
+  if any place in 1..flight_count { is_next_and_ready(schedule, place, second) } { return :wake }
+  :idle
+}
+
+pub spec fn is_next_and_ready(schedule: Schedule, place: Int, second: Int) -> Bool {
+  0 < place < flight_count
+    and schedule.times[place - 1] <= second < schedule.times[place]
+    and schedule.traffic.flights[schedule.order.ids[place]].ready <= second
+}
 
 // After each landing, the runway is busy for a minute, and then idle until the next aircraft could
 // be there. Only what's left is lost to wake, since a wake costs nothing while nobody is waiting. A
@@ -15,6 +29,9 @@ pub fn stretches(schedule: Schedule) -> List<Stretch> {
   claim result[0].from == 0 and result[result.size - 1].to == schedule.finish()
   claim every stretch in result { stretch.from <= stretch.to }
   claim every i in 1..result.size { result[i - 1].to == result[i].from }
+  claim every stretch in result {
+    every second in stretch.from..stretch.to { use_at(schedule, second) == stretch.use }
+  }
 
   var found: List<Stretch> = [Stretch { use: :idle, from: 0, to: schedule.times[0] }]
   for place in 1..flight_count {
@@ -30,7 +47,42 @@ pub fn stretches(schedule: Schedule) -> List<Stretch> {
 }
 
 pub fn time_spent(schedule: Schedule, use: Use) -> Int {
+  claim result == seconds_of(schedule, use, schedule.finish())
+
+  proof stretches_add_up(schedule, use, stretches(schedule))
   stretches(schedule).sum(stretch => if stretch.use == use { stretch.to - stretch.from } else { 0 })
+}
+
+// How many of the seconds before `end` have this use.
+pub spec fn seconds_of(schedule: Schedule, use: Use, end: Int) -> Int {
+  range_list(0, end).count(second => use_at(schedule, second) == use)
+}
+
+proof fn stretches_add_up(schedule: Schedule, use: Use, parts: [Stretch]) {
+  require parts.size > 0 and parts[0].from == 0
+  require every part in parts { part.from <= part.to }
+  require every i in 1..parts.size { parts[i - 1].to == parts[i].from }
+  require every part in parts {
+    every second in part.from..part.to { use_at(schedule, second) == part.use }
+  }
+
+  spec end = parts[parts.size - 1].to
+  claim end >= 0
+  claim parts.sum(part => if part.use == use { part.to - part.from } else { 0 })
+    == seconds_of(schedule, use, end)
+
+  if parts.size > 1 { stretches_add_up(schedule, use, parts[..parts.size - 1]) }
+  last = parts[parts.size - 1]
+  seconds_add_up(schedule, use, last, last.to)
+}
+
+proof fn seconds_add_up(schedule: Schedule, use: Use, part: Stretch, end: Int) {
+  require 0 <= part.from <= end
+  require every second in part.from..end { use_at(schedule, second) == part.use }
+  claim seconds_of(schedule, use, end) - seconds_of(schedule, use, part.from)
+    == if part.use == use { end - part.from } else { 0 }
+
+  if end > part.from { seconds_add_up(schedule, use, part, end - 1) }
 }
 
 // When the wake of the aircraft at `leader` is safe for the one at `follower`.
@@ -59,4 +111,19 @@ pub fn gap_behind(schedule: Schedule, place: Place) -> Int {
   }
 
   until - schedule.times[place]
+}
+
+// Wake is never blamed for a second in which the next aircraft was free to land, and the runway is
+// never called idle while that aircraft is waiting.
+pub proof fn the_blame_is_fair(traffic: Traffic, order: Order, next: Place, second: Int) {
+  spec schedule = Schedule(traffic, order)
+  spec is_next = second < schedule.times[next]
+    and every place in 0..next { schedule.times[place] <= second }
+  claim if is_next and use_at(schedule, second) == :wake {
+    traffic.ready(order.ids[next]) <= second and any leader in 0..next {
+      second < schedule.times[leader] + traffic.gap(order.ids[leader], order.ids[next])
+    }
+  }
+
+  claim if is_next and use_at(schedule, second) == :idle { second < traffic.ready(order.ids[next]) }
 }
