@@ -95,15 +95,45 @@ fn safe_behind(schedule: Schedule, leader: Place, follower: Place) -> Int {
 fn calm_for(schedule: Schedule, place: Place) -> Int {
   require place > 0
   claim schedule.times[place - 1] + shortest_gap <= result <= schedule.times[place]
+  claim every leader in 0..place { safe_behind(schedule, leader, place) <= result }
+  claim any leader in 0..place { safe_behind(schedule, leader, place) == result }
 
   var calm = safe_behind(schedule, place - 1, place)
   for leader in 0..place - 1 { calm = max(calm, safe_behind(schedule, leader, place)) }
   calm
 }
 
+// The table's gap between the aircraft at two places.
+pub spec fn gap_between(schedule: Schedule, leader: Place, follower: Place) -> Int {
+  schedule.traffic.gap(schedule.order.ids[leader], schedule.order.ids[follower])
+}
+
+// Whether `leader` is just ahead of `follower`, or leaves the last wake to clear for it.
+pub spec fn keeps_away(schedule: Schedule, leader: Place, follower: Place) -> Bool {
+  follower == leader + 1 or every other in 0..follower {
+    schedule.times[other] + gap_between(schedule, other, follower)
+      <= schedule.times[leader] + gap_between(schedule, leader, follower)
+  }
+}
+
 // How long the aircraft at this place keeps others away. That's its gap to the next one, unless
 // it's also what holds back one that's further behind. The last aircraft has no gap.
 pub fn gap_behind(schedule: Schedule, place: Place) -> Int {
+  claim every follower in place + 1..flight_count {
+    if keeps_away(schedule, place, follower) { result >= gap_between(schedule, place, follower) }
+  }
+
+  claim if place == flight_count - 1 {
+    result == 0
+  } else {
+    any follower in place + 1..flight_count {
+      keeps_away(schedule, place, follower) and result == gap_between(schedule, place, follower)
+    }
+  }
+
+  // No wake is drawn past the last landing, where it would look like time that's been lost.
+  claim schedule.times[place] + result <= schedule.finish()
+
   var until = schedule.times[place]
   for follower in place + 1..flight_count {
     safe = safe_behind(schedule, place, follower)
@@ -126,4 +156,14 @@ pub proof fn the_blame_is_fair(traffic: Traffic, order: Order, next: Place, seco
   }
 
   claim if is_next and use_at(schedule, second) == :idle { second < traffic.ready(order.ids[next]) }
+}
+
+// Whenever the runway is amber, the reader can find the wake that's to blame on the timeline.
+pub proof fn lost_time_is_under_a_wake(traffic: Traffic, order: Order, second: Int) {
+  spec schedule = Schedule(traffic, order)
+  claim if use_at(schedule, second) == :wake {
+    any place in 0..flight_count {
+      schedule.times[place] + 60 <= second < schedule.times[place] + gap_behind(schedule, place)
+    }
+  }
 }

@@ -28,3 +28,8 @@ test "a Super's gap reaches past the Medium behind it" {
   expect (gap_behind(schedule, 0), gap_behind(schedule, 1)) == (240, 80)
   expect stretches(schedule)[6] == Stretch { use: :wake, from: 200, to: 240 }
 }
+
+test "a Super's gap stops at the Heavy behind it, whose own wake holds the Light for longer" {
+  schedule = Schedule(morning_rush, order_of([0, 3, 1, 2, 4, 5, 6, 7]))
+  expect (gap_behind(schedule, 0), gap_behind(schedule, 1)) == (110, 180)
+}
