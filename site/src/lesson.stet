@@ -1,40 +1,40 @@
-// What the reader has chosen so far, and the schedules that follow from it.
+// The page's state. It's all in one Puzzle, whose claims hold whatever the reader does.
 import router
-import extra/undo
+
 import ./rules/order { Limit, Order }
+import ./rules/puzzle { Puzzle }
 import ./rules/scenario { Scenario }
-import ./rules/schedule { Schedule }
-import ./rules/search { best_schedule }
 import ./rules/traffic { FlightId, Place }
 
-pub var scenario = Scenario.from_word(router.query("traffic") else "") else Scenario.morning
-pub var order = Order.first_come()
-pub var limit: Limit = 1
-pub var is_revealed = false
-var history = undo.History<Order>.new()
+var current = Puzzle(linked_scenario(), 1)
 
-pub live can_undo = @history.can_undo()
-pub live traffic = @scenario.traffic()
-pub live first_come = Schedule(@traffic, Order.first_come())
-pub live yours = Schedule(@traffic, @order)
-pub live best = best_schedule(@traffic, @limit)
+// A view reads just the parts that it needs, so that a move doesn't work out the chart again.
+pub live scenario = @current.scenario
+pub live traffic = @current.traffic
+pub live order = @current.yours.order
+pub live limit = @current.limit
+pub live is_revealed = @current.is_revealed
+pub live can_undo = @current.can_undo()
+pub live first_come = @current.first_come
+pub live yours = @current.yours
+pub live best = @current.best
 
-pub fn set_order(next: Order) { @history.change(edit @order, it => it = next) }
+fn linked_scenario() -> Scenario {
+  Scenario.from_word(router.query("traffic") else "") else :morning
+}
+
+pub fn set_order(next: Order) { @current.set_order(next) }
 
 pub fn move(id: FlightId, place: Place) { set_order(@order.moved(id, place)) }
 
-pub fn take_back() { @history.undo(edit @order) }
+pub fn take_back() { @current.take_back() }
 
-pub fn set_limit(places: Limit) { @limit = places }
+pub fn set_limit(places: Limit) { @current.set_limit(places) }
 
-pub fn toggle_answer() { @is_revealed = not @is_revealed }
+pub fn toggle_answer() { @current.toggle_answer() }
 
-// New traffic is a new puzzle, so everything but the limit starts over.
 pub fn choose(next: Scenario) {
   if next == @scenario { return }
-  @scenario = next
-  @order = Order.first_come()
-  @history.clear()
-  @is_revealed = false
+  @current.choose(next)
   router.replace("?traffic={next.word()}")
 }
