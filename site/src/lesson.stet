@@ -5,6 +5,7 @@ import ./rules/order { Limit, Order }
 import ./rules/puzzle { Puzzle }
 import ./rules/scenario { Scenario }
 import ./rules/traffic { FlightId, Place }
+import ./rules/verdict { verdict_on }
 
 var current = Puzzle(linked_scenario(), 1)
 
@@ -18,6 +19,7 @@ pub live can_undo = @current.can_undo()
 pub live first_come = @current.first_come
 pub live yours = @current.yours
 pub live best = @current.best
+pub live verdict = verdict_on(@current)
 
 fn linked_scenario() -> Scenario {
   Scenario.from_word(router.query("traffic") else "") else :morning

@@ -22,6 +22,13 @@ pub type Puzzle {
   claim @first_come == Schedule(@traffic, Order.first_come())
   claim @yours == Schedule(@traffic, @yours.order)
   claim @best == best_schedule(@traffic, @limit)
+  // This is what that means to the reader, however the answer was found.
+  claim @best.traffic == @traffic and @best.order.is_within(@limit)
+  claim every rival: Schedule {
+    if rival.traffic == @traffic and rival.order.is_within(@limit) {
+      @best.finish() <= rival.finish()
+    }
+  }
 
 pub fn Puzzle.new(scenario: Scenario, limit: Limit) -> Puzzle {
   claim result.scenario == scenario and result.limit == limit

@@ -60,6 +60,18 @@ test "the answer follows the limit" {
   expect tab.is_visible("Landing sooner: nobody. Waiting longer: nobody.")
 }
 
+test "the answer follows new traffic, at the limit that was kept" {
+  tab = revealed()
+  tab.click("2 places")
+  tab.click("Try Flying club")
+  tab.click("Reveal the best order")
+  fresh = open_tab("/?traffic=club", browser: "student")
+  fresh.click("2 places")
+  fresh.click("Reveal the best order")
+  expect outcomes(tab).size == 8 and tab.texts(css("#answer")) == fresh.texts(css("#answer"))
+  expect tab.texts(css("#prices")) == fresh.texts(css("#prices"))
+}
+
 test "the answer can be copied to the timeline, and that can be undone" {
   tab = revealed()
   tab.click("Make it my order")

@@ -2,8 +2,9 @@
 import extra/sortable { Sortable }
 import ../lesson
 import ../rules/landing { Landing, landings }
-import ../rules/order { allowed_counts, may_take }
+import ../rules/order { allowed_counts }
 import ../rules/traffic { flight_count }
+import ../rules/verdict { is_too_far }
 import ../words { clock, name_list, places }
 import ./board { HistoryButtons }
 import ./plane { Plane }
@@ -66,34 +67,37 @@ view LimitPicker() {
   </div>
 }
 
-fn is_too_far(landing: Landing) -> Bool { not may_take(landing.id, landing.place, lesson.limit) }
-
 view Card(landing: Landing) {
-  <div class="flight" class.too-far={is_too_far(landing)}>
+  breaks_limit = is_too_far(landing, lesson.limit)
+
+  <div class="flight" class.too-far={breaks_limit}>
     <span class="place">"{landing.place + 1}"</span>
     <Plane weight={landing.flight.weight}/>
     <b>{landing.flight.name}</b>
     <small>
       {words.shift(landing.shift)}
-      if is_too_far(landing) { ", too far" }
+      if breaks_limit { ", too far" }
     </small>
   </div>
 }
 
 view Verdict() {
-  live too_far = landings(lesson.yours).filter(is_too_far).map(landing => landing.flight.name)
   live finish = lesson.yours.finish()
 
   <p class="verdict" role="status">
-    if not @too_far.is_empty() {
-      <b class="later">"Promise broken."</b>
-      " You’ve moved {name_list(@too_far)} too far."
-    } else if @finish > lesson.best.finish() {
-      <b>"Promise kept."</b>
-      " You finish at {clock(@finish)}, and there’s a faster way."
-    } else {
-      <b class="sooner">"As fast as it gets."</b>
-      " You finish at {clock(@finish)}, and no order within this limit beats that."
+    match lesson.verdict {
+      :broken(too_far) => {
+        <b class="later">"Promise broken."</b>
+        " You’ve moved {name_list(too_far.map(landing => landing.flight.name))} too far."
+      }
+      :kept => {
+        <b>"Promise kept."</b>
+        " You finish at {clock(@finish)}, and there’s a faster way."
+      }
+      :fastest => {
+        <b class="sooner">"As fast as it gets."</b>
+        " You finish at {clock(@finish)}, and no order within this limit beats that."
+      }
     }
   </p>
 }

@@ -41,3 +41,26 @@ test "three swaps of the cards find the best order, and the timeline follows" {
   expect verdict(tab)
     == "As fast as it gets. You finish at 10:00, and no order within this limit beats that."
 }
+
+test "an order that's faster than the limit allows is a broken promise, and not the fastest" {
+  tab = open_tab("/")
+  tab.click("2 places")
+  tab.click("Reveal the best order")
+  tab.click("Make it my order")
+  expect verdict(tab)
+    == "As fast as it gets. You finish at 9:20, and no order within this limit beats that."
+  tab.click("1 place")
+  expect verdict(tab) == "Promise broken. You’ve moved Gull and Finch too far."
+  expect tab.texts(css(".flight.too-far b")) == ["Gull", "Finch"]
+  tab.click("3 places")
+  expect verdict(tab) == "Promise kept. You finish at 9:20, and there’s a faster way."
+}
+
+test "the verdict follows new traffic, and any order that ties with the best is as fast" {
+  tab = open_tab("/")
+  tab.click("Try Quiet night")
+  fastest = "As fast as it gets. You finish at 14:40, and no order within this limit beats that."
+  expect verdict(tab) == fastest
+  move_by_keys(tab, 2, 3)
+  expect names(tab).starts_with("Owl Wren Heron") and verdict(tab) == fastest
+}

@@ -1,0 +1,37 @@
+// Whether the reader's order keeps the limit, and whether any other that does is faster.
+import ./landing { Landing, are_from, is_listed, landings }
+import ./order { Limit, may_take }
+import ./puzzle { Puzzle }
+import ./schedule { Schedule }
+
+// `broken` holds those who have been moved too far.
+pub type Verdict = broken(List<Landing>) | kept | fastest
+
+pub fn verdict_on(puzzle: Puzzle) -> Verdict {
+  spec yours = puzzle.yours
+  spec is_kept = every place, id in yours.order.ids { (place - id).abs() <= puzzle.limit }
+  claim (result is :broken(_)) == not is_kept
+  claim if result is :broken(named) {
+    are_from(named, yours) and every place, id in yours.order.ids {
+      is_listed(id, named) == ((place - id).abs() > puzzle.limit)
+    }
+  }
+
+  // This doesn't mention the revealed order, so it would fail if that were ever out of date.
+  claim (result is :fastest)
+    == (is_kept and every rival: Schedule {
+      if rival.traffic == yours.traffic and rival.order.is_within(puzzle.limit) {
+        yours.finish() <= rival.finish()
+      }
+    })
+
+  too_far = landings(puzzle.yours).filter(landing => is_too_far(landing, puzzle.limit))
+  if not too_far.is_empty() { return :broken(too_far) }
+  if puzzle.yours.finish() > puzzle.best.finish() { :kept } else { :fastest }
+}
+
+pub fn is_too_far(landing: Landing, limit: Limit) -> Bool {
+  claim result == ((landing.place - landing.id).abs() > limit)
+
+  not may_take(landing.id, landing.place, limit)
+}
