@@ -41,6 +41,7 @@ pub fn landings(schedule: Schedule) -> List<Landing> {
 
   // Nobody is shown as having waited for less than no time, or as losing more than they've waited.
   claim every landing in result { landing.wait >= max(landing.change, 0) }
+  claim never panics
 
   first_come = Schedule(schedule.traffic, Order.first_come())
   var found = List<Landing>()
@@ -75,6 +76,8 @@ pub fn landings_going(schedule: Schedule, way: Direction) -> List<Landing> {
     is_listed(id, result) == (direction(change_for(schedule, id)) == way)
   }
 
+  claim never panics
+
   landings(schedule).filter(landing => direction(landing.change) == way)
 }
 
@@ -84,6 +87,8 @@ pub fn hardest_hit(schedule: Schedule) -> List<Landing> {
   claim every id in 0..flight_count {
     is_listed(id, result) == (0 < change_for(schedule, id) == setback_of(schedule))
   }
+
+  claim never panics
 
   worst = schedule.worst_setback(Schedule(schedule.traffic, Order.first_come()))
   landings(schedule).filter(landing => 0 < landing.change == worst)

@@ -45,6 +45,7 @@ pub fn Order.place_of(self, id: FlightId) -> Place {
 pub fn Order.moved(self, id: FlightId, place: Place) -> Order {
   claim result.ids[place] == id
   claim result.ids.without(place) == @ids.without(@place_of(id))
+  claim never panics
 
   var ids = @ids
   _ = ids.remove(@place_of(id))

@@ -33,6 +33,8 @@ pub fn stretches(schedule: Schedule) -> List<Stretch> {
     every second in stretch.from..stretch.to { use_at(schedule, second) == stretch.use }
   }
 
+  claim never panics
+
   var found: List<Stretch> = [Stretch { use: :idle, from: 0, to: schedule.times[0] }]
   for place in 1..flight_count {
     touchdown = schedule.times[place - 1]
@@ -48,6 +50,7 @@ pub fn stretches(schedule: Schedule) -> List<Stretch> {
 
 pub fn time_spent(schedule: Schedule, use: Use) -> Int {
   claim result == seconds_of(schedule, use, schedule.finish())
+  claim never panics
 
   proof stretches_add_up(schedule, use, stretches(schedule))
   stretches(schedule).sum(stretch => if stretch.use == use { stretch.to - stretch.from } else { 0 })
@@ -133,6 +136,7 @@ pub fn gap_behind(schedule: Schedule, place: Place) -> Int {
 
   // No wake is drawn past the last landing, where it would look like time that's been lost.
   claim schedule.times[place] + result <= schedule.finish()
+  claim never panics
 
   var until = schedule.times[place]
   for follower in place + 1..flight_count {

@@ -27,6 +27,7 @@ pub fn best_schedule(traffic: Traffic, limit: Limit) -> Schedule {
     or every id in 0..flight_count { change_for(result, id) <= 0 }
 
   claim terminates
+  claim never panics except ["deep recursion"]
 
   first_come = Schedule(traffic, Order.first_come())
   var best = first_come

@@ -25,6 +25,8 @@ pub fn verdict_on(puzzle: Puzzle) -> Verdict {
       }
     })
 
+  claim never panics
+
   too_far = landings(puzzle.yours).filter(landing => is_too_far(landing, puzzle.limit))
   if not too_far.is_empty() { return :broken(too_far) }
   if puzzle.yours.finish() > puzzle.best.finish() { :kept } else { :fastest }
