@@ -88,6 +88,7 @@ test "both runways, the threads and the bars are drawn to scale" {
   expect moments(tab, "#comparison", ".after .aircraft") == [70, 10, 360, 180, 420, 480, 600, 540]
   expect moments(tab, "#comparison", ".finish") == [780, 600]
   expect spans(tab, "#comparison", ".saved") == [(600, 780)]
+  expect tab.texts(css("#comparison .saved")) == ["3:00 saved"]
   expect spans(tab, "#comparison", ".threads .later") == [(0, 70), (300, 360)]
 
   // Heron gains three minutes, and Finch loses one.

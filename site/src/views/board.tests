@@ -50,6 +50,21 @@ test "a bad order is shown as one, and the axis grows to hold it" {
   expect helpers.spans(tab, "#board", ".runway-bar .use-idle") == [(0, 200)]
 }
 
+test "gains and losses are colored by time, so Stork gains though it moves back" {
+  tab = open_tab("/")
+  for place in [1, 3, 7] { move_by_keys(tab, place, place + 1) }
+  expect tab.texts(css(".strip .later")) == ["1:10 later", "1:00 later"]
+  expect tab.texts(css(".strips li:last-child .sooner")) == ["1:00 sooner"]
+  expect tab.texts(css("#board .score .sooner")) == ["3:00 sooner", "3:10 less", "13:40 less"]
+  expect tab.texts(css("#board .score .later")) == ["Condor"]
+}
+
+test "two aircraft that tie for the worst setback are counted" {
+  tab = open_tab("/")
+  move_by_keys(tab, 3, 1)
+  expect tab.texts(css("#board .score dd"))[6..] == ["1:30", "2 aircraft"]
+}
+
 fn hold_condor_over_third_place(tab: BrowserTab) {
   tab.resize(1280, 2600)
   tab.point_at(css(".strips"), 300.0, 20.0)

@@ -38,6 +38,7 @@ test "three swaps of the cards find the best order, and the timeline follows" {
   }
 
   expect names(tab) == "Wren Condor Heron Finch Pipit Gull Raven Stork"
+  expect tab.texts(css(".flight .place")).join(" ") == "1 2 3 4 5 6 7 8"
   expect verdict(tab)
     == "As fast as it gets. You finish at 10:00, and no order within this limit beats that."
 }

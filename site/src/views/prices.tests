@@ -17,8 +17,21 @@ test "picking a column sets the limit for the whole page" with test_tabs {
   tab.click("Reveal the best order")
   tab.click("3 places: saves 4:10, worst setback 3:10")
   expect tab.is_visible("The best order within 3 places")
+  expect tab.texts(css(".chart [aria-pressed=true] .limit b")) == ["3"]
+  expect tab.texts(css(".limits [aria-pressed=true]")) == ["3"]
   expect tab.texts(css(".reading")) == [
     "Allowing 3 places instead of 2 saves 0:30 more, and the worst setback grows from 1:20 to 3:10.",
+  ]
+}
+
+test "the chart says when a limit changes nothing" with test_tabs {
+  tab = open_tab("/?traffic=night")
+  tab.click("Uncover the chart")
+  expect tab.texts(css(".reading"))
+    == ["Allowing 1 place instead of 0 saves no more time, and the worst setback stays at 0:00."]
+  tab.click("0 places")
+  expect tab.texts(css(".reading")) == [
+    "If nobody may move, that’s first come, first served. It saves nothing, and sets nobody back.",
   ]
 }
 

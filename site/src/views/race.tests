@@ -62,3 +62,39 @@ test "an aircraft reaches the runway at its landing time" {
   heron = tab.bounding_boxes(css("#race .aircraft", text: "Heron"))[0]
   expect (heron.x + heron.width / 2.0 - runway.x - runway.width).abs() < 1.0
 }
+
+test "each wake runs from its aircraft to the one that it holds back" {
+  tab = open_tab("/")
+  move_by_keys(tab, 1, 3)
+  wait(1s)
+  yours = "#race .lane:nth-child(3)"
+  middles = tab.bounding_boxes(css("{yours} .aircraft")).map(box => box.x + box.width / 2.0)
+  trails = tab.bounding_boxes(css("{yours} .trail"))
+  expect trails.size == 3
+
+  // These are the places of Condor, Heron and Stork.
+  for i, leader in [2, 3, 6] {
+    expect (trails[i].x - middles[leader]).abs() < 1.0
+    expect (trails[i].x + trails[i].width - middles[leader + 1]).abs() < 1.0
+  }
+}
+
+test "the best order's runway follows the limit" {
+  tab = open_tab("/")
+  tab.click("Reveal the best order")
+  tab.click("3 places")
+  tab.type("Clock", "780")
+  expect tab.texts(css("#race .lane p b"))
+    == ["First come, first served", "Your order", "Best within 3 places"]
+  expect tallies(tab) == ["All landed by 13:00", "All landed by 13:00", "All landed by 8:50"]
+}
+
+test "the race runs at sixty times real speed, as the essay says" {
+  tab = open_tab("/")
+  tab.set_frame_rate(10)
+  tab.click("Play")
+  wait(1s)
+  start = tab.value("Clock").to_int() else panic("the clock isn't a number")
+  wait(10s)
+  expect tab.value("Clock") == "{start + 600}"
+}
