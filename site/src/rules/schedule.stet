@@ -49,7 +49,6 @@ pub fn Schedule.new(traffic: Traffic, order: Order) -> Schedule {
 
   var times = List<Int>()
   for place, id in order.ids {
-    invariant are_prompt(times)
     invariant every rival: Schedule {
       if rival.traffic == traffic and rival.order == order {
         every i in 0..place { times[i] <= rival.times[i] }

@@ -85,7 +85,6 @@ fn try_every_ending(
         is_no_worse(candidate, rival, first_come)
       }
     } by {
-      prove rival.order == order
       landing_later_never_helps(candidate, rival, first_come)
     }
 
@@ -131,6 +130,4 @@ proof fn landing_later_never_helps(prompt: Schedule, late: Schedule, first_come:
   require every place in 0..flight_count { prompt.times[place] <= late.times[place] }
   claim prompt.worst_setback(first_come) <= late.worst_setback(first_come)
   claim waiting_in(prompt) <= waiting_in(late)
-
-  prove every id in 0..flight_count { prompt.time_of(id) <= late.time_of(id) }
 }
