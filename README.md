@@ -27,16 +27,36 @@ These hold for any eight flights and any limit. Every landing time on the page c
 - In a given order, nobody waits longer than those rules demand.
 - The revealed order moves nobody further than the limit, forward or back.
 - It never finishes later than first come, first served. Indeed, no schedule that keeps these rules and the limit finishes sooner.
+- Of those that finish as soon, it has the smallest worst setback, and then the least total waiting. It sets nobody back unless it saves time, and a looser limit never makes it slower.
 - Moving an aircraft puts it in the place asked for, and leaves the others in their order. Working out that place from a drag is only tested.
 
-The search is proved to end. The proofs are about calls that return, so it's only tested that nothing panics.
+The figures are right:
+
+- Each aircraft's wait, its move, and its gain or loss against first come, first served. So are the total waiting and the worst setback.
+- The lists of who lands sooner, who waits longer and who is worst off have exactly those aircraft, once each.
+- The chart's saving and setback for a limit are those of the order that's revealed at that limit. A limit of 0 has neither.
+- Every second before the last landing is counted once, as landing, lost to wake or idle. In a second that's lost to wake, the next aircraft is ready and is still inside somebody's gap. In an idle one, it isn't ready.
+- The length of the wake behind an aircraft is its gap to the next one, or a longer gap to a later one for which it's the last wake to clear. Every second that's lost to wake lies under one of these.
+
+Whatever the reader does:
+
+- The best order is the one for the traffic and the limit now chosen, and the other two schedules are for that traffic too.
+- New traffic resets the order, empties Undo, hides the answer and keeps the limit. A change to the order, the limit or whether the answer shows leaves the other two alone.
+- The verdict is "Promise broken" exactly when somebody has moved further than the limit, and it lists exactly those aircraft. It's "As fast as it gets" exactly when the limit is kept and no schedule within it finishes sooner.
+
+**Where the proofs stop.** They cover the values that site/src/rules/ works out. Passing a click to those rules, and turning their answers into words and drawings, is only tested. That includes the words for each verdict.
+
+The search is proved to end. It can't panic unless it runs out of stack, and nor can moving an aircraft, or working out a schedule, its figures or the verdict. Elsewhere, as in dealing traffic, Undo and the views, it's only tested that nothing panics, and the claims cover calls that return. That traffic has eight flights, in order of arrival, is checked when it's made.
 
 ## What's only tested
 
 - The numbers in the wake table.
-- Which of several equally fast orders is revealed. It's compared with a slow model that tries them all.
-- The totals, each aircraft's gain or loss, and how many orders a limit allows.
-- What the page draws and does. Page tests read back its figures and lists, measure its drawings against their axes, and try dragging, Undo, interrupted gestures and small screens.
+- That a link opens the flights that it always has. Tests spell out the three named kinds of traffic and three deals, and hold a hash of all 9,999 deals.
+- How many orders a limit allows, and that nobody is moved when moving gains nothing at all.
+- Which order Undo goes back to. It's compared with a plain list, on generated steps.
+- What the page draws and does, including the preview during a drag. Page tests read back its figures, lists and colors, measure its drawings against their axes, and try dragging, Undo, interrupted gestures and small screens.
+
+The search is also compared with a slow model that tries every order.
 
 ## Decisions where the brief is silent
 
@@ -47,8 +67,9 @@ The search is proved to end. The proofs are about calls that return, so it's onl
 
 ## The code
 
-- site/src/rules/ has the rules and their claims, with no state or views. Start at schedule.stet and search.stet.
-- site/src/lesson.stet has what the reader has chosen, and site/src/app.stet has the essay.
+- site/src/rules/ has the rules and their claims, with no state or views. Start at schedule.stet, search.stet and puzzle.stet.
+- site/src/lesson.stet keeps the reader's `Puzzle`, and site/src/app.stet has the essay.
 - site/src/views/ has the figures, with their styles and page tests beside them.
+- proofs/found/ is written by `stet prove`, to save it a long search.
 
 It uses Stet's look and icons, extra/sortable for both lists that can be dragged, extra/data_table for both tables, and extra/undo. It leaves out widgets/tabs for the limit, which sets several figures and not one panel. It leaves out tooltips and toasts too, since a class that's watching a projector needs the numbers and verdicts to stay in view.
