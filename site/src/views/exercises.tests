@@ -60,3 +60,12 @@ test "a link on a handout opens the flights that it always has" {
 test "a mistyped link opens the morning rush" {
   expect open_tab("/?traffic=99999").texts(css("#board h3")) == ["Morning rush"]
 }
+
+test "Back from a link to one figure shows the traffic that's in the address again" {
+  tab = open_tab("/?traffic=77")
+  tab.visit("/?traffic=77#race")
+  tab.click("Try Flying club")
+  tab.back()
+  expect tab.address() == "/?traffic=77"
+  expect tab.texts(css("#board h3")) == ["Random traffic 77"]
+}
