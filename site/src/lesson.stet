@@ -7,7 +7,9 @@ import ./rules/scenario { Scenario }
 import ./rules/traffic { FlightId, Place }
 import ./rules/verdict { verdict_on }
 
-var current = Puzzle(linked_scenario(), 1)
+live linked = Scenario.from_word(router.query("traffic") else "") else Scenario.morning
+
+var current = Puzzle(@linked, 1)
 
 // A view reads just the parts that it needs, so that a move doesn't work out the chart again.
 pub live scenario = @current.scenario
@@ -21,8 +23,11 @@ pub live yours = @current.yours
 pub live best = @current.best
 pub live verdict = verdict_on(@current)
 
-fn linked_scenario() -> Scenario {
-  Scenario.from_word(router.query("traffic") else "") else :morning
+// Back and Forward can change the address without loading the page again.
+task follow_address {
+  restart on @linked
+
+  @current.choose(@linked)
 }
 
 pub fn set_order(next: Order) { @current.set_order(next) }

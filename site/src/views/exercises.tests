@@ -69,3 +69,13 @@ test "Back from a link to one figure shows the traffic that's in the address aga
   expect tab.address() == "/?traffic=77"
   expect tab.texts(css("#board h3")) == ["Random traffic 77"]
 }
+
+test "a link to one figure of the same traffic keeps the reader's work, and so does Back" {
+  tab = open_tab("/")
+  tab.click("Try Flying club")
+  move_by_keys(tab, 1, 2)
+  tab.visit("/?traffic=club#race")
+  expect names(tab).starts_with("Wren Condor")
+  tab.back()
+  expect names(tab).starts_with("Wren Condor") and tab.is_enabled(board_button("Undo"))
+}
