@@ -1,3 +1,4 @@
+import clock { FakeRandom }
 import test_tabs { css, open_tab }
 
 import ./helpers { board_button, move_by_keys, names }
@@ -78,4 +79,19 @@ test "a link to one figure of the same traffic keeps the reader's work, and so d
   expect names(tab).starts_with("Wren Condor")
   tab.back()
   expect names(tab).starts_with("Wren Condor") and tab.is_enabled(board_button("Undo"))
+}
+
+// Deals from this address, with dice that fall the same way on every call.
+fn dealt_from(address: Str) -> Text {
+  with Random = FakeRandom() {
+    tab = open_tab(address)
+    tab.click("Deal new traffic")
+    tab.address()
+  }
+}
+
+test "a new deal is new even if the dice give the one that's already on the page" {
+  dealt = dealt_from("/")
+  expect dealt_from("/?traffic=club") == dealt
+  expect dealt_from(dealt) != dealt
 }
