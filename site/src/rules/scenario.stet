@@ -50,6 +50,14 @@ pub fn Scenario.from_word(word: Str) -> Scenario? {
   }
 }
 
+// The traffic to deal in place of this one, given a number that's been drawn at random.
+pub fn Scenario.next_deal(self, drawn: Deal) -> Scenario {
+  claim result is :dealt(_) and result != self
+  claim self == :dealt(drawn) or result == :dealt(drawn)
+
+  :dealt(drawn)
+}
+
 pub const morning_rush = Traffic {
   flights: [
     Flight { name: "Condor", weight: :super, ready: 0 },

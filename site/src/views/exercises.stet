@@ -24,7 +24,7 @@ pub view Exercises() {
       <p>
         "Get eight aircraft that you haven’t seen before. Guess who’ll be sent to the back before you look."
       </p>
-      <button on.click={start(:dealt(1 + Random.below(deal_count)))}>"Deal new traffic"</button>
+      <button on.click={deal()}>"Deal new traffic"</button>
     </article>
   </div>
 }
@@ -44,6 +44,10 @@ view Exercise(scenario: Scenario, children: view()) {
       }
     </button>
   </article>
+}
+
+fn deal() {
+  start(lesson.scenario.next_deal(1 + Random.below(deal_count)))
 }
 
 fn start(scenario: Scenario) {
