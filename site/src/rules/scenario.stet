@@ -55,7 +55,7 @@ pub fn Scenario.next_deal(self, drawn: Deal) -> Scenario {
   claim result is :dealt(_) and result != self
   claim self == :dealt(drawn) or result == :dealt(drawn)
 
-  :dealt(drawn)
+  if self == :dealt(drawn) { :dealt(drawn % deal_count + 1) } else { :dealt(drawn) }
 }
 
 pub const morning_rush = Traffic {
