@@ -24,7 +24,7 @@
 .line > span { position: absolute }
 .trail { height: 1rem; translate: 0 -50%; color: var(--wake) }
 .aircraft { z-index: 2; translate: -50% -50% }
-.aircraft small { position: absolute; inset: 100% -1rem auto; font-size: 0.72rem; text-align: center }
+.aircraft small { position: absolute; top: 100%; left: 50%; translate: -50%; font-size: 0.72rem }
 
 @media (max-width: 52rem) {
   .sky { --plane-size: 1.6rem; height: 3rem }

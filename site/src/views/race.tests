@@ -98,3 +98,11 @@ test "the race runs at sixty times real speed, as the essay says" {
   wait(10s)
   expect tab.value("Clock") == "{start + 600}"
 }
+
+test "names can still be read when a slow order squeezes the runways" {
+  tab = open_tab("/?traffic=night")
+  tab.resize(844, 800)
+  move_by_keys(tab, 8, 1)
+  wren = tab.bounding_boxes(css("#race small", text: "Wren"))[0]
+  expect not wren.overlaps(tab.bounding_boxes(css("#race small", text: "Condor"))[0])
+}
