@@ -1,6 +1,6 @@
 import test_tabs { css, open_blank_tab, open_tab, wait }
 
-import ./views/helpers { names }
+import ./views/helpers { move_by_keys, names }
 
 with test_tabs
 
@@ -67,4 +67,40 @@ test "every figure draws the reader's new leader with its own name and shape" {
     expect tab.texts(css(leader))[0].contains("Wren")
     expect tab.texts(css("{leader}:has(.plane.weight-light)"))[0].contains("Wren")
   }
+}
+
+// These are all placed by a time, so a longer schedule or a narrower screen brings them together.
+const labels = ".axis span, .gap small, .when > *, .aircraft small"
+
+// 8443 is the deal with the slowest first come, first served. The last order is the slowest that
+// the page can build, at 27:40.
+test "no label on a timeline is printed over another" {
+  set_time_limit(120s)
+  (traffic, moves) = each(
+    ("morning", List<(Int, Int)>()),
+    ("8443", []),
+    ("night", [(8, 1)]),
+    ("night", [(8, 1), (5, 2), (5, 3), (8, 4), (8, 5), (7, 6)]),
+  )
+
+  tab = open_blank_tab()
+  tab.add_touch_screen()  // A touch screen gets larger type.
+  tab.set_reduced_motion(true)
+  tab.visit("/?traffic={traffic}")
+  for (from, to) in moves { move_by_keys(tab, from, to) }
+  tab.click("7 places")
+  tab.click("Reveal the best order")
+
+  var collisions = List<Text>()
+  for width in [320, 390, 720, 844, 940, 1024, 1280] {
+    tab.resize(width, 800)
+    (words, boxes) = (tab.texts(css(labels)), tab.bounding_boxes(css(labels)))
+    for i, box in boxes {
+      for j in 0..i {
+        if box.overlaps(boxes[j]) { collisions.push("{words[j]} and {words[i]} at {width}") }
+      }
+    }
+  }
+
+  expect collisions == []
 }

@@ -2,7 +2,7 @@
 
 .who, .when { display: grid; line-height: 1.2; white-space: nowrap }
 .who small { color: var(--weight) }
-.when { text-align: end }
+.when { justify-items: end }
 
 .lane { position: relative; height: 2.6rem }
 
