@@ -46,9 +46,9 @@ h4 { margin: 0.25rem -1.5rem; font: 600 0.9rem var(--font-sans) }
   .saved b { display: none }
 }
 
-@media (max-width: 52rem) {
+@media (max-width: 58rem) {
   #comparison { --plane-size: 1.6rem; padding-inline: 0.9rem }
   h4 { margin-inline: -0.9rem }
   .lineup { height: 4.75rem }
-  .aircraft small { writing-mode: vertical-rl }
+  .aircraft small { font-size: 0.8rem; line-height: 1; writing-mode: vertical-rl }
 }

@@ -26,6 +26,9 @@
 .aircraft { z-index: 2; translate: -50% -50% }
 .aircraft small { position: absolute; top: 100%; left: 50%; translate: -50%; font-size: 0.72rem }
 
+/* Names go above and below in turn, since a minute can be narrower than a name. */
+.aircraft:nth-child(even of .aircraft) small { top: auto; bottom: 100% }
+
 @media (max-width: 52rem) {
   .sky { --plane-size: 1.6rem; height: 3rem }
   .tarmac { height: 1.3rem }

@@ -49,5 +49,5 @@
 
 @media (max-width: 44rem) {
   .lane { --plane-size: 1.7rem }
-  .gap small { margin-left: 0.1rem }
+  .gap small { bottom: 50%; margin-left: 0.1rem }
 }

@@ -7,15 +7,18 @@ import ../words { clock }
 // `end` is the time at the right edge, and `step` is the time between labels.
 pub data Scale { end: Int, step: Int }
 
+// A phone has room for the labels of eight steps at most.
 pub fn scale_for(finish: Int) -> Scale {
-  step = if finish < 20 * 60 { 2 * 60 } else { 4 * 60 }
+  step = 60 * max(2, finish / (8 * 60) + 1)
   Scale { end: (finish / step + 1) * step, step }
 }
 
 pub fn Scale.percent(self, seconds: Int) -> F64 { F64(seconds * 10_000 / @end) / 100.0 }
 
 expect scale_for(780) == Scale { end: 840, step: 120 }
-expect scale_for(1200) == Scale { end: 1440, step: 240 }
+expect scale_for(959) == Scale { end: 960, step: 120 }
+expect scale_for(960) == Scale { end: 1080, step: 180 }
+expect scale_for(1660) == Scale { end: 1680, step: 240 }
 expect scale_for(780).percent(210) == 25.0
 
 pub view Axis(scale: Scale) {
