@@ -17,6 +17,7 @@ pub fn price_of(traffic: Traffic, limit: Limit) -> Price {
   // Where nothing is saved, nobody pays. The chart says that of a limit of 0 without looking.
   claim if result.saved == 0 { result.setback == 0 }
   claim if limit == 0 { result.saved == 0 }
+  claim never panics except ["deep recursion"]
 
   first_come = Schedule(traffic, Order.first_come())
   best = best_schedule(traffic, limit)
