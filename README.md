@@ -15,7 +15,7 @@ It's a page with no server, written in Stet. Stet's pages are experimental, and 
 2. Drag the eight rows of the timeline with a mouse, a finger, or Space and the arrow keys. The times and totals change as you drag.
 3. Limit how many places anyone may move, try to find the best order, and then reveal it to see who gains and who waits.
 4. Race the orders side by side, and compare what each limit saves with what it costs.
-5. Try other traffic. The address keeps that choice, as in `?traffic=club` or `?traffic=77`, so a class can share it. A reload forgets your order and your limit.
+5. Try other traffic. The address keeps that choice, as in `?traffic=club` or `?traffic=77`, so a class can share it. An address that names no known traffic opens the morning rush. New traffic forgets your order, and a reload forgets your limit too.
 
 ## What's proved
 
@@ -27,7 +27,7 @@ These hold for any eight flights and any limit. Every landing time on the page c
 - In a given order, nobody waits longer than those rules demand.
 - The revealed order moves nobody further than the limit, forward or back.
 - It never finishes later than first come, first served. Indeed, no schedule that keeps these rules and the limit finishes sooner.
-- Of those that finish as soon, it has the smallest worst setback, and then the least total waiting. It sets nobody back unless it saves time, and a looser limit never makes it slower.
+- Of those that finish as soon, it has the smallest worst setback, and then the least total waiting. If it finishes no sooner than first come, first served, it sets nobody back. A looser limit never makes it slower.
 - Moving an aircraft puts it in the place asked for, and leaves the others in their order. Working out that place from a drag is only tested.
 
 The figures are right:
@@ -42,6 +42,7 @@ Whatever the reader does:
 
 - The best order is the one for the traffic and the limit now chosen, and the other two schedules are for that traffic too.
 - New traffic resets the order, empties Undo, hides the answer and keeps the limit. A change to the order, the limit or whether the answer shows leaves the other two alone.
+- A new deal never has the number of the one that it replaces.
 - The verdict is "Promise broken" exactly when somebody has moved further than the limit, and it lists exactly those aircraft. It's "As fast as it gets" exactly when the limit is kept and no schedule within it finishes sooner.
 
 **Where the proofs stop.** They cover the values that site/src/rules/ works out. Passing a click to those rules, and turning their answers into words and drawings, is only tested. That includes the words for each verdict.
@@ -52,15 +53,16 @@ The search is proved to end. It can't panic unless it runs out of stack, and nor
 
 - The numbers in the wake table.
 - That a link opens the flights that it always has. Tests spell out the three named kinds of traffic and three deals, and hold a hash of all 9,999 deals.
+- That the page shows the traffic in its address, even after Back or Forward.
 - How many orders a limit allows, and that nobody is moved when moving gains nothing at all.
-- Which order Undo goes back to. It's compared with a plain list, on generated steps.
-- What the page draws and does, including the preview during a drag. Page tests read back its figures, lists and colors, measure its drawings against their axes, and try dragging, Undo, interrupted gestures and small screens.
+- Which order Undo goes back to. It's compared with a plain list, on generated steps. It keeps the last 1,000 orders.
+- What the page draws and does, including the preview during a drag. Page tests read back its figures, lists and colors, measure its drawings against their axes, check that no timeline's labels overlap, and try dragging, Undo, interrupted gestures and small screens.
 
 The search is also compared with a slow model that tries every order.
 
 ## Decisions where the brief is silent
 
-- **Best** means that the last aircraft lands soonest. Ties go to the smallest worst setback, and then to the least total waiting.
+- **Best** means that the last aircraft lands soonest. Ties go to the smallest worst setback, and then to the least total waiting. So any saving outweighs any setback: at `?traffic=4276` and a limit of 6, the best order saves 0:10 and sets somebody back by 7:10.
 - **Fairness** is measured by the worst setback, which is the most that any one aircraft lands later than under first come, first served.
 - **Lost to wake** is time when the runway is clear, a minute after a landing, and the next aircraft is ready but held. Time before it's ready is idle.
 - The limit binds the revealed order. The reader may break it, and is told who has moved too far.
@@ -68,7 +70,7 @@ The search is also compared with a slow model that tries every order.
 ## The code
 
 - site/src/rules/ has the rules and their claims, with no state or views. Start at schedule.stet, search.stet and puzzle.stet.
-- site/src/lesson.stet keeps the reader's `Puzzle`, and site/src/app.stet has the essay.
+- site/src/lesson.stet keeps the reader's `Puzzle` in step with the address, and site/src/app.stet has the essay.
 - site/src/views/ has the figures, with their styles and page tests beside them.
 - proofs/found/ is written by `stet prove`, to save it a long search.
 
