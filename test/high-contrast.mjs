@@ -8,6 +8,24 @@ import { contrast, countIn } from "./support/pixels.mjs";
 const schemes = ["light", "dark"];
 const tens = (from, to) => Array.from({ length: (to - from) / 10 }, (_, i) => from + 10 * i);
 
+// How much detail there is in a box: the pixels that differ plainly from the next one across or down.
+function edgesIn(picture, box) {
+  const differ = (a, b) => contrast(a, b) >= 1.3;
+  return countIn(box, (x, y) => differ(picture(x, y), picture(x + 1, y)) || differ(picture(x, y), picture(x, y + 1)));
+}
+
+// Every element that's on the screen, with the detail that can be seen in it and around its edge.
+async function detailOf(tab) {
+  const picture = await tab.picture(), boxes = await tab.boxes("body *");
+  const names = await tab.run(() => [...document.querySelectorAll("body *")].map(
+    element => `${element.closest(".scope")?.id ?? "page"} ${[element.localName, ...element.classList].join(".")}`,
+  ));
+  return boxes.map(({ left, right, top, bottom }, i) => ({
+    name: names[i],
+    edges: edgesIn(picture, { left: left - 1, right: right + 1, top: top - 1, bottom: bottom + 1 }),
+  }));
+}
+
 await withTab(process.env.SITE, async tab => {
   for (const scheme of schemes) {
     await tab.setColors(scheme, true);
@@ -60,5 +78,38 @@ await withTab(process.env.SITE, async tab => {
         assert(countIn(box, (x, y) => contrast(picture(x, y), background) >= 3) >= 20, `sample ${i + 1} is faint`);
       }
     });
+
+    // The chosen button needs a mark of its own, as large as a ring of a pixel and a half, that's
+    // missing from it when another is chosen.
+    for (const group of ["#pair", ".limits", ".chart"]) {
+      await test(`${scheme}: the choice in ${group} is plain to see`, async () => {
+        await tab.visit("/");
+        await tab.click("#challenge .primary");
+        const [box] = await tab.boxes(`${group} [aria-pressed="true"]`);
+        const chosen = await tab.picture();
+        await tab.click(`${group} [aria-pressed="false"]`);
+        const passedOver = await tab.picture();
+        const marked = countIn(box, (x, y) => contrast(chosen(x, y), passedOver(x, y)) >= 3);
+        assert(marked >= 3 * (box.width + box.height), `only ${marked} pixels mark it`);
+      });
+    }
+
+    // This names no drawing, so it covers one that's added later. Lettering and borders shift a
+    // little with the colors, which is why a fifth of the detail may go.
+    for (const [address, width] of [["/", 1200], ["/?traffic=night", 390]]) {
+      await test(`${scheme}: everything at ${address} shows what it does in ordinary colors`, async () => {
+        const seen = [];
+        for (const isForced of [false, true]) {
+          await tab.setColors(scheme, isForced);
+          await tab.visit(address, width);
+          await tab.click("#challenge .primary");
+          seen.push(await detailOf(tab));
+        }
+
+        const [ordinary, forced] = seen;
+        const faded = ordinary.filter(({ edges }, i) => forced[i].edges < 0.8 * edges);
+        assert.deepEqual([...new Set(faded.map(({ name }) => name))], []);
+      });
+    }
   }
 });
