@@ -4,10 +4,10 @@ An interactive classroom essay on why the order of arrivals matters. Small aircr
 
 It's a page with no server, written in Stet. Stet's pages are experimental, and this one has been tried only in Chromium.
 
-    stet run --watch    # serves it on port 8080, and needs Node 22.15 or later
-    stet prove          # proves the claims
-    stet test           # runs the tests, some of them in Chromium
-    stet release        # writes the site to site/dist, to be served from any folder
+    stet run --watch     # serves it on port 8080, and needs Node 22.15 or later
+    stet prove           # proves the claims
+    stet test --scripts  # runs the tests, some of them in Chromium
+    stet release         # writes the site to site/dist, to be served from any folder
 
 ## Using it
 
@@ -57,6 +57,7 @@ The search is proved to end. It can't panic unless it runs out of stack, and nor
 - How many orders a limit allows, and that nobody is moved when moving gains nothing at all.
 - Which order Undo goes back to. It's compared with a plain list, on generated steps. It keeps the last 1,000 orders.
 - What the page draws and does, including the preview during a drag. Page tests read back its figures, lists and colors, measure its drawings against their axes, check that no timeline's labels overlap, and try dragging, Undo, interrupted gestures and small screens.
+- That high contrast (forced colors), light or dark, hides nothing, and that the chosen limit and pair are plain to see. Stet's page tests can't turn that mode on, so test/high-contrast.mjs drives Chromium itself and reads the pixels.
 
 The search is also compared with a slow model that tries every order.
 
@@ -66,6 +67,7 @@ The search is also compared with a slow model that tries every order.
 - **Fairness** is measured by the worst setback, which is the most that any one aircraft lands later than under first come, first served.
 - **Lost to wake** is time when the runway is clear, a minute after a landing, and the next aircraft is ready but held. Time before it's ready is idle.
 - The limit binds the revealed order. The reader may break it, and is told who has moved too far.
+- In high contrast, the opening and the figures keep their own colors, words and buttons included. The essay between them takes the reader's.
 
 ## The code
 

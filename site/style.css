@@ -8,7 +8,7 @@
   --font-heading: var(--font-serif);
   --paper: light-dark(#f8f5ee, #070d18);
 
-  /* Figures are dark in either theme, like a radar scope, so their colors needn't change. */
+  /* Figures are dark like a radar scope, in either theme and in high contrast, so their colors needn't change. */
   --night: #0e1a2f;
   --night-raised: #172742;
   --night-line: #2a3d5e;
@@ -72,6 +72,7 @@ main > section > .small-print { color: var(--muted-foreground); font: 0.9rem / 1
   color: var(--night-text);
   font-variant-numeric: tabular-nums;
   print-color-adjust: exact;
+  forced-color-adjust: none;
 }
 
 .scope:focus { outline: none }
@@ -116,6 +117,11 @@ main > section > .small-print { color: var(--muted-foreground); font: 0.9rem / 1
 
 @media (max-width: 44rem) {
   .scope { margin-inline: -1rem; padding: 1rem 0.75rem; border-inline: 0; border-radius: 0 }
+}
+
+/* Here the look rings every button, which hides the chosen one's ring, and may letter that in black. */
+@media (forced-colors: active) {
+  .scope button.plain { border: 0; color: inherit }
 }
 
 @media (prefers-reduced-motion: reduce) {

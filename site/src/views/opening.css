@@ -5,6 +5,7 @@ header {
   background: linear-gradient(#070f1f, #12274b 70%, #2b3e6b);
   color: var(--night-text);
   print-color-adjust: exact;
+  forced-color-adjust: none;
 }
 
 hgroup { max-width: 43rem; margin-inline: auto; padding-inline: 1rem }

@@ -9,6 +9,10 @@
 .use-wake { background: repeating-linear-gradient(120deg, var(--wake) 0 4px, #b97f22 4px 7px) }
 .use-idle { background: var(--night-line) }
 
+@media (forced-colors: active) {
+  .use-idle { box-shadow: inset 0 0 0 1px var(--night-muted) }
+}
+
 @media (max-width: 44rem) {
   .axis span:nth-child(even) { display: none }
 }
