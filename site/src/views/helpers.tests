@@ -35,3 +35,9 @@ pub fn spans(tab: BrowserTab, figure: Str, marks: Str) -> List<(Int, Int)> {
   boxes = tab.bounding_boxes(css("{figure} {marks}")).filter(box => box.width > 0.0)
   boxes.map(box => (time_at(tab, figure, box.x), time_at(tab, figure, box.x + box.width)))
 }
+
+pub fn notices(tab: BrowserTab) -> List<Text> { tab.texts(css(".notice")) }
+
+pub fn notice_of(value: Str) -> Text {
+  "This link asks for traffic “{value}”, which doesn’t exist. You’re seeing Morning rush."
+}
