@@ -1,15 +1,16 @@
 // The page's state. It's all in one Puzzle, whose claims hold whatever the reader does.
 import router
 
+import ./rules/link { Link }
 import ./rules/order { Limit, Order }
 import ./rules/puzzle { Puzzle }
 import ./rules/scenario { Scenario }
 import ./rules/traffic { FlightId, Place }
 import ./rules/verdict { verdict_on }
 
-live linked = Scenario.from_word(router.query("traffic") else "") else Scenario.morning
+live linked = Link(router.query("traffic") else "")
 
-var current = Puzzle(@linked, 1)
+var current = Puzzle(@linked.scenario, 1)
 
 // A view reads just the parts that it needs, so that a move doesn't work out the chart again.
 pub live scenario = @current.scenario
@@ -27,7 +28,7 @@ pub live verdict = verdict_on(@current)
 task follow_address {
   restart on @linked
 
-  @current.choose(@linked)
+  @current.choose(@linked.scenario)
 }
 
 pub fn set_order(next: Order) { @current.set_order(next) }

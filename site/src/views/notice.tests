@@ -37,6 +37,17 @@ test "a mistyped link says so, until the reader chooses traffic" {
   expect names(tab).starts_with("Wren Condor")
 }
 
+test "the notice comes back with its address, and goes with it" {
+  tab = open_tab("/?traffic=77.")
+  tab.visit("/?traffic=77.#race")
+  tab.click("Back to Morning rush")
+  expect notices(tab) == []
+  tab.back()
+  expect notices(tab) == [notice_of("77.")]
+  tab.forward()
+  expect notices(tab) == []
+}
+
 test "the notice is in view without scrolling, even if the link goes to a figure" {
   set_time_limit(120s)
   width = each(390, 1200)
