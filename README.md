@@ -15,7 +15,7 @@ It's a page with no server, written in Stet. Stet's pages are experimental, and 
 2. Drag the eight rows of the timeline with a mouse, a finger, or Space and the arrow keys. The times and totals change as you drag.
 3. Limit how many places anyone may move, try to find the best order, and then reveal it to see who gains and who waits.
 4. Race the orders side by side, and compare what each limit saves with what it costs.
-5. Try other traffic. The address keeps that choice, as in `?traffic=club` or `?traffic=77`, so a class can share it. An address that names no known traffic opens the morning rush. New traffic forgets your order, and a reload forgets your limit too.
+5. Try other traffic. The address keeps that choice, as in `?traffic=club` or `?traffic=77`, so a class can share it. Capitals don't matter. A value that names no traffic opens the morning rush, under a notice that quotes it until you choose some. New traffic forgets your order, and a reload forgets your limit too.
 
 ## What's proved
 
@@ -42,6 +42,7 @@ Whatever the reader does:
 
 - The best order is the one for the traffic and the limit now chosen, and the other two schedules are for that traffic too.
 - New traffic resets the order, empties Undo, hides the answer and keeps the limit. A change to the order, the limit or whether the answer shows leaves the other two alone.
+- A link's value gives the traffic that it names, in any capitals, with no notice. Any other value gives the morning rush, and is marked for a notice unless it's empty. Taking the value from the address and showing the notice are only tested.
 - A new deal never has the number of the one that it replaces.
 - The verdict is "Promise broken" exactly when somebody has moved further than the limit, and it lists exactly those aircraft. It's "As fast as it gets" exactly when the limit is kept and no schedule within it finishes sooner.
 
@@ -53,7 +54,7 @@ The search is proved to end. It can't panic unless it runs out of stack, and nor
 
 - The numbers in the wake table.
 - That a link opens the flights that it always has. Tests spell out the three named kinds of traffic and three deals, and hold a hash of all 9,999 deals.
-- That the page shows the traffic in its address, even after Back or Forward.
+- That the page shows the traffic in its address, or the notice, even after Back or Forward.
 - How many orders a limit allows, and that nobody is moved when moving gains nothing at all.
 - Which order Undo goes back to. It's compared with a plain list, on generated steps. It keeps the last 1,000 orders.
 - What the page draws and does, including the preview during a drag. Page tests read back its figures, lists and colors, measure its drawings against their axes, check that no timeline's labels overlap, and try dragging, Undo, interrupted gestures and small screens.
@@ -67,6 +68,7 @@ The search is also compared with a slow model that tries every order.
 - **Fairness** is measured by the worst setback, which is the most that any one aircraft lands later than under first come, first served.
 - **Lost to wake** is time when the runway is clear, a minute after a landing, and the next aircraft is ready but held. Time before it's ready is idle.
 - The limit binds the revealed order. The reader may break it, and is told who has moved too far.
+- The notice for a mistyped link stays at the top of the window, since a link may open at a figure, as in `?traffic=77.#race`. The 30 characters that it quotes are Unicode code points.
 - In high contrast, the opening and the figures keep their own colors, words and buttons included. The essay between them takes the reader's.
 
 ## The code
@@ -76,4 +78,4 @@ The search is also compared with a slow model that tries every order.
 - site/src/views/ has the figures, with their styles and page tests beside them.
 - proofs/found/ is written by `stet prove`, to save it a long search.
 
-It uses Stet's look and icons, extra/sortable for both lists that can be dragged, extra/data_table for both tables, and extra/undo. It leaves out widgets/tabs for the limit, which sets several figures and not one panel. It leaves out tooltips and toasts too, since a class that's watching a projector needs the numbers and verdicts to stay in view.
+It uses Stet's look and icons, extra/sortable for both lists that can be dragged, extra/data_table for both tables, and extra/undo. It leaves out widgets/tabs for the limit, which sets several figures and not one panel. It leaves out tooltips and toasts too, since a class that's watching a projector needs the numbers, verdicts and notice to stay in view.

@@ -21,6 +21,7 @@
 }
 
 html { scroll-behavior: smooth; scroll-padding: 1rem }
+html:has(.notice) { scroll-padding-top: 9rem }
 html, body { background: var(--paper) }
 
 .weight-light { --weight: #f5f1dc; --span: 0.55 }

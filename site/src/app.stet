@@ -6,6 +6,7 @@ import ./views/answer { Answer }
 import ./views/board { Board }
 import ./views/challenge { Challenge }
 import ./views/exercises { Exercises }
+import ./views/notice { Notice }
 import ./views/opening { Opening }
 import ./views/pair { PairFigure }
 import ./views/prices { Prices }
@@ -14,6 +15,7 @@ import ./views/race { Race }
 const config = site.Config { base: "./" }
 
 view Page() {
+  <Notice/>
   <Opening/>
   <main>
     <WakeSection/>

@@ -8,7 +8,7 @@ import ./rules/scenario { Scenario }
 import ./rules/traffic { FlightId, Place }
 import ./rules/verdict { verdict_on }
 
-live linked = Link(router.query("traffic") else "")
+pub live linked = Link(router.query("traffic") else "")
 
 var current = Puzzle(@linked.scenario, 1)
 
@@ -42,7 +42,6 @@ pub fn set_limit(places: Limit) { @current.set_limit(places) }
 pub fn toggle_answer() { @current.toggle_answer() }
 
 pub fn choose(next: Scenario) {
-  if next == @scenario { return }
   @current.choose(next)
   router.replace("?traffic={next.word()}")
 }

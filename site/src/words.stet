@@ -36,6 +36,12 @@ pub fn name_list(names: [Text]) -> Text {
   }
 }
 
+// As much of a link's value as a notice quotes.
+pub fn shortened(value: Str) -> Text {
+  start = value.first_chars(30)
+  if start == value { value } else { "{start}…" }
+}
+
 // Names whoever loses the most time against first come, first served.
 pub fn worst_off(schedule: Schedule) -> Text {
   names = hardest_hit(schedule).map(landing => landing.flight.name)

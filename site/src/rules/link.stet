@@ -24,5 +24,6 @@ pub fn Link.new(value: Str) -> Link {
   claim is_name_of(value, result.scenario) or result.scenario == :morning
   claim if value.is_empty() { result.unknown is none }
 
-  Link { scenario: Scenario.from_word(value) else Scenario.morning }
+  if Scenario.from_word(value) is some(scenario) { return Link { scenario } }
+  Link { scenario: :morning, unknown: if value.is_empty() { none } else { value } }
 }

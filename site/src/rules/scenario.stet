@@ -42,7 +42,7 @@ pub fn Scenario.word(self) -> Text {
 
 pub fn Scenario.from_word(word: Str) -> Scenario? {
   if word.to_int() is some(number) { return :dealt(try Deal.of(number)) }
-  match word {
+  match word.lower_ascii() {
     "morning" => :morning
     "club" => :club
     "night" => :night

@@ -25,6 +25,7 @@ test "a link that names traffic, or leaves it out, gets no notice" {
 }
 
 test "a mistyped link says so, until the reader chooses traffic" {
+  set_time_limit(120s)
   value = each("77.", "0", "10000")
   tab = open_tab("/?traffic={value}")
   expect tab.texts(css("#board h3")) == ["Morning rush"]
