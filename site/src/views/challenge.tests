@@ -1,4 +1,4 @@
-import test_tabs { BrowserTab, css, open_tab }
+import test_tabs { BrowserTab, css, open_blank_tab, open_tab, wait }
 
 import ./helpers { move_by_keys, names }
 
@@ -26,6 +26,61 @@ test "those who moved too far, in either direction, are named until the limit al
   expect verdict(tab) == "Promise broken. You’ve moved Raven too far."
   tab.click("3 places")
   expect verdict(tab) == "Promise kept. You finish at 9:20, and there’s a faster way."
+}
+
+// Each card's place, name and move, in order of the places that they show.
+fn cards(tab: BrowserTab) -> List<Text> {
+  tab.texts(css(".flight > :is(.place, b, small)")).chunks(3).map(card => card.join(" ")).sorted()
+}
+
+fn expect_condor_held_two_back(tab: BrowserTab) {
+  expect cards(tab)[..4]
+    == ["1 Wren up 1", "2 Finch up 1", "3 Condor back 2, too far", "4 Heron stays"]
+  expect tab.texts(css(".flight.too-far b")) == ["Condor"]
+  expect verdict(tab) == "Promise broken. You’ve moved Condor too far."
+}
+
+fn expect_nothing_moved(tab: BrowserTab) {
+  expect tab.texts(css(".flight small")) == List.filled(8, Text("stays"))
+  expect verdict(tab) == "Promise kept. You finish at 13:00, and there’s a faster way."
+  expect tab.is_disabled(css("#challenge button", text: "Undo"))
+}
+
+test "a card that's held by the keys says what dropping it would do, until Escape" {
+  tab = open_tab("/")
+  tab.press_in(css("#challenge li:first-child .sortable-handle"), "space")
+  tab.press("right")
+  tab.press("right")
+  expect_condor_held_two_back(tab)
+  tab.press("escape")
+  expect_nothing_moved(tab)
+}
+
+test "so does one that's held by the mouse" {
+  tab = open_tab("/")
+  tab.resize(1280, 3600)
+  tab.point_at(css(".cards"), 60.0, 60.0)
+  tab.pointer_down()
+  tab.point_at(css(".cards"), 340.0, 60.0)
+  wait(1s)
+  expect_condor_held_two_back(tab)
+  tab.press("escape")
+  tab.pointer_up()
+  expect_nothing_moved(tab)
+}
+
+test "so does one that's held by a finger, until the touch is interrupted" {
+  tab = open_blank_tab()
+  tab.add_touch_screen()
+  tab.visit("/")
+  tab.resize(390, 5000)
+  tab.finger_down(css(".cards"), 40.0, 60.0)
+  wait(600ms)
+  tab.finger_move(css(".cards"), 235.0, 60.0)
+  wait(1s)
+  expect_condor_held_two_back(tab)
+  tab.cancel_touch()
+  expect_nothing_moved(tab)
 }
 
 test "three swaps of the cards find the best order, and the timeline follows" {
