@@ -1,6 +1,7 @@
-import test_tabs { css, open_blank_tab, open_tab, wait }
+import random
+import test_tabs { BrowserTab, css, open_blank_tab, open_tab, wait }
 
-import ./views/helpers { move_by_keys, names }
+import ./views/helpers { board_button, move_by_keys, names }
 
 with test_tabs
 
@@ -44,6 +45,38 @@ test "a row that's left lifted doesn't carry over into new traffic" {
   tab.click("Try Quiet night")
   expect names(tab) == "Owl Heron Wren Condor Raven Robin Stork Finch"
   expect tab.texts(css(".strip .when small")).all(change => change == "no change")
+}
+
+// All that a figure says, apart from its buttons. A held row may be anywhere in the document, so
+// this is sorted.
+fn readings(tab: BrowserTab, figure: Str) -> List<Text> {
+  tab.texts(css("{figure} :is(.sortable-row, .score > div, .verdict)")).sorted()
+}
+
+test "in either list, holding a row shows what a drop gives, and changes nothing until then" {
+  set_time_limit(120s)
+  (figure, other, earlier, later) =
+    each(("#board", "#challenge", "up", "down"), ("#challenge", "#board", "left", "right"))
+  var rng = random.new(1)
+  tab = open_tab("/")
+  for _ in 0..16 {
+    tab.click(css(".limits button:nth-child({1 + rng.below(8)})"))
+    (before, elsewhere) = (readings(tab, figure), readings(tab, other))
+    could_undo = tab.is_enabled(board_button("Undo"))
+    (from, to) = (1 + rng.below(8), 1 + rng.below(8))
+    for last_key in ["escape", "space"] {
+      tab.press_in(css("{figure} li:nth-child({from}) .sortable-handle"), "space")
+      for _ in 0..(to - from).abs() {
+        tab.press(if to < from { earlier } else { later })
+      }
+
+      held = readings(tab, figure)
+      expect readings(tab, other) == elsewhere
+      expect tab.is_enabled(board_button("Undo")) == could_undo
+      tab.press(last_key)
+      expect readings(tab, figure) == if last_key == "escape" { before } else { held }
+    }
+  }
 }
 
 test "random use never breaks the page" {
