@@ -13,7 +13,7 @@ It's a page with no server, written in Stet. Stet's pages are experimental, and 
 
 1. Pick a pair from the wake table, and swap them.
 2. Drag the eight rows of the timeline with a mouse, a finger, or Space and the arrow keys. The times and totals change as you drag.
-3. Limit how many places anyone may move, try to find the best order, and then reveal it to see who gains and who waits.
+3. Limit how many places anyone may move, try to find the best order, and then reveal it to see who gains and who waits. While you hold a card, the cards and the verdict show what dropping it would give.
 4. Race the orders side by side, and compare what each limit saves with what it costs.
 5. Try other traffic. The address keeps that choice, as in `?traffic=club` or `?traffic=77`, so a class can share it. Capitals don't matter. A value that names no traffic opens the morning rush, under a notice that quotes it until you choose some. New traffic forgets your order, and a reload forgets your limit too.
 
@@ -44,7 +44,7 @@ Whatever the reader does:
 - New traffic resets the order, empties Undo, hides the answer and keeps the limit. A change to the order, the limit or whether the answer shows leaves the other two alone.
 - A link's value gives the traffic that it names, in any capitals, with no notice. Any other value gives the morning rush, and is marked for a notice unless it's empty. Taking the value from the address and showing the notice are only tested.
 - A new deal never has the number of the one that it replaces.
-- The verdict is "Promise broken" exactly when somebody has moved further than the limit, and it lists exactly those aircraft. It's "As fast as it gets" exactly when the limit is kept and no schedule within it finishes sooner.
+- For your order, or any that a held card could give, the verdict is "Promise broken" exactly when somebody has moved further than the limit, and it lists exactly those aircraft. It's "As fast as it gets" exactly when the limit is kept and no schedule within it finishes sooner.
 
 **Where the proofs stop.** They cover the values that site/src/rules/ works out. Passing a click to those rules, and turning their answers into words and drawings, is only tested. That includes the words for each verdict.
 
@@ -57,7 +57,7 @@ The search is proved to end. It can't panic unless it runs out of stack, and nor
 - That the page shows the traffic in its address, or the notice, even after Back or Forward.
 - How many orders a limit allows, and that nobody is moved when moving gains nothing at all.
 - Which order Undo goes back to. It's compared with a plain list, on generated steps. It keeps the last 1,000 orders.
-- What the page draws and does, including the preview during a drag. Page tests read back its figures, lists and colors, measure its drawings against their axes, check that no timeline's labels overlap, and try dragging, Undo, interrupted gestures and small screens.
+- What the page draws and does, including that a held row or card shows what a drop gives, and changes nothing until then. Page tests read back its figures, lists and colors, measure its drawings against their axes, check that no timeline's labels overlap, and try dragging, Undo, interrupted gestures and small screens.
 - That high contrast (forced colors), light or dark, hides nothing, and that the chosen limit and pair are plain to see. Stet's page tests can't turn that mode on, so test/high-contrast.mjs drives Chromium itself and reads the pixels.
 
 The search is also compared with a slow model that tries every order.

@@ -1,12 +1,14 @@
 // The page's state. It's all in one Puzzle, whose claims hold whatever the reader does.
 import router
+import extra/sortable { Move }
 
 import ./rules/link { Link }
 import ./rules/order { Limit, Order }
 import ./rules/puzzle { Puzzle }
 import ./rules/scenario { Scenario }
+import ./rules/schedule { Schedule }
 import ./rules/traffic { FlightId, Place }
-import ./rules/verdict { verdict_on }
+import ./rules/verdict { Verdict, verdict_on }
 
 pub live linked = Link(router.query("traffic") else "")
 
@@ -22,7 +24,6 @@ pub live can_undo = @current.can_undo()
 pub live first_come = @current.first_come
 pub live yours = @current.yours
 pub live best = @current.best
-pub live verdict = verdict_on(@current)
 
 // Back and Forward can change the address without loading the page again.
 task follow_address {
@@ -30,6 +31,14 @@ task follow_address {
 
   @current.choose(@linked.scenario)
 }
+
+// The reader's schedule, as it would be if the row or card that's held were dropped.
+pub fn preview(planned: Move<FlightId>?) -> Schedule {
+  held = planned else return @yours
+  Schedule(@traffic, @order.moved(held.id, held.to.index))
+}
+
+pub fn verdict(tried: Order) -> Verdict { verdict_on(@current, tried) }
 
 pub fn set_order(next: Order) { @current.set_order(next) }
 

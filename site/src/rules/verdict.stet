@@ -1,14 +1,15 @@
-// Whether the reader's order keeps the limit, and whether any other that does is faster.
+// Whether an order keeps the limit, and whether any other that does is faster.
 import ./landing { Landing, are_from, is_listed, landings }
-import ./order { Limit, may_take }
+import ./order { Limit, Order, may_take }
 import ./puzzle { Puzzle }
 import ./schedule { Schedule }
 
 // `broken` holds those who have been moved too far.
 pub type Verdict = broken(List<Landing>) | kept | fastest
 
-pub fn verdict_on(puzzle: Puzzle) -> Verdict {
-  spec yours = puzzle.yours
+// `order` is the reader's, or the one that dropping a held card would give.
+pub fn verdict_on(puzzle: Puzzle, order: Order) -> Verdict {
+  spec yours = Schedule(puzzle.traffic, order)
   spec is_kept = every place, id in yours.order.ids { (place - id).abs() <= puzzle.limit }
   claim (result is :broken(_)) == not is_kept
   claim if result is :broken(named) {
@@ -27,9 +28,10 @@ pub fn verdict_on(puzzle: Puzzle) -> Verdict {
 
   claim never panics
 
-  too_far = landings(puzzle.yours).filter(landing => is_too_far(landing, puzzle.limit))
+  schedule = Schedule(puzzle.traffic, order)
+  too_far = landings(schedule).filter(landing => is_too_far(landing, puzzle.limit))
   if not too_far.is_empty() { return :broken(too_far) }
-  if puzzle.yours.finish() > puzzle.best.finish() { :kept } else { :fastest }
+  if schedule.finish() > puzzle.best.finish() { :kept } else { :fastest }
 }
 
 pub fn is_too_far(landing: Landing, limit: Limit) -> Bool {

@@ -4,7 +4,6 @@ import ../lesson
 import ../rules/landing { landings }
 import ../rules/order { Order }
 import ../rules/runway { gap_behind }
-import ../rules/schedule { Schedule }
 import ./score { Score }
 import ./strip { Strip, StripKey }
 import ./timeline { Axis, RunwayBar, RunwayKey, scale_for }
@@ -18,11 +17,7 @@ pub view Board() {
   )
 
   // While a row is held, everything here shows what dropping it would do.
-  live shown = match @rows.planned {
-    some(move) => Schedule(lesson.traffic, lesson.order.moved(move.id, move.to.index))
-    none => lesson.yours
-  }
-
+  live shown = lesson.preview(@rows.planned)
   live landed = landings(@shown)
 
   // The axis never gets shorter than first come, first served, so that a saving shows as empty

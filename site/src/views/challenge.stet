@@ -1,8 +1,9 @@
 // The reader picks a limit, and tries to find the best order that keeps it.
-import extra/sortable { Sortable }
+import extra/sortable
 import ../lesson
 import ../rules/landing { Landing, landings }
 import ../rules/order { allowed_counts }
+import ../rules/schedule { Schedule }
 import ../rules/traffic { flight_count }
 import ../rules/verdict { is_too_far }
 import ../words { clock, name_list, places }
@@ -10,6 +11,18 @@ import ./board { HistoryButtons }
 import ./plane { Plane }
 
 pub view Challenge() {
+  live cards = sortable.board(
+    [lesson.order.ids],
+    id => id,
+    id => lesson.traffic.flights[id].name,
+    flow: :across,
+    on.move: lesson.move(value.id, value.to.index),
+  )
+
+  // While a card is held, the cards and the verdict show what dropping it would do.
+  live shown = lesson.preview(@cards.planned)
+  live landed = landings(@shown)
+
   <figure id="challenge" class="scope dark">
     <LimitPicker/>
     <div class="toolbar">
@@ -19,19 +32,11 @@ pub view Challenge() {
       </hgroup>
       <HistoryButtons/>
     </div>
-    <Sortable
-      items={landings(lesson.yours)}
-      id={landing => landing.id}
-      name={landing => landing.flight.name}
-      label="Your order"
-      flow={:across}
-      class="cards"
-      on.move={lesson.move(value.id, value.to.index)}
-    >
-      view row(landing) { <Card landing={landing}/> }
-    </Sortable>
+    <sortable.Column board={@cards} index={0} label="Your order" class="cards">
+      view row(id) { <Card landing={@landed[@shown.order.place_of(id)]}/> }
+    </sortable.Column>
     <div class="toolbar">
-      <Verdict/>
+      <Verdict schedule={@shown}/>
       <button class="primary" on.click={toggle_answer()}>
         if lesson.is_revealed { "Hide the best order" } else { "Reveal the best order" }
       </button>
@@ -81,11 +86,11 @@ view Card(landing: Landing) {
   </div>
 }
 
-view Verdict() {
-  live finish = lesson.yours.finish()
+view Verdict(schedule: Schedule) {
+  live finish = schedule.finish()
 
   <p class="verdict" role="status">
-    match lesson.verdict {
+    match lesson.verdict(schedule.order) {
       :broken(too_far) => {
         <b class="later">"Promise broken."</b>
         " You’ve moved {name_list(too_far.map(landing => landing.flight.name))} too far."
