@@ -1,0 +1,35 @@
+import test_tabs { BrowserTab, css, open_tab }
+
+import ./helpers { move_by_keys }
+
+with test_tabs
+
+// The figures that account for the runway's time.
+fn runway_time(tab: BrowserTab, figure: Str) -> List<Text> {
+  tab.texts(css("{figure} .score > div"))[..3]
+}
+
+test "holding everyone for the last aircraft shows as idle time" {
+  tab = open_tab("/")
+  expect runway_time(tab, "#board")
+    == ["Last landing 13:00 no change", "Lost to wake 6:00 no change", "Idle 0:00 no change"]
+  move_by_keys(tab, 8, 1)
+  expect runway_time(tab, "#board")
+    == ["Last landing 15:20 2:20 later", "Lost to wake 5:00 1:00 less", "Idle 3:20 3:20 more"]
+}
+
+test "the answer has its idle time too" {
+  tab = open_tab("/")
+  tab.click("Reveal the best order")
+  expect runway_time(tab, "#answer")
+    == ["Last landing 10:00 3:00 sooner", "Lost to wake 2:50 3:10 less", "Idle 0:10 0:10 more"]
+}
+
+test "on a quiet night, a move can turn idle time into wake" {
+  tab = open_tab("/?traffic=night")
+  expect runway_time(tab, "#board")
+    == ["Last landing 14:40 no change", "Lost to wake 0:30 no change", "Idle 7:10 no change"]
+  move_by_keys(tab, 2, 1)
+  expect runway_time(tab, "#board")
+    == ["Last landing 14:40 no change", "Lost to wake 1:30 1:00 more", "Idle 6:10 1:00 less"]
+}
