@@ -28,6 +28,8 @@ pub fn stretches(schedule: Schedule) -> List<Stretch> {
   claim result.size == 3 * flight_count - 2
   claim result[0].from == 0 and result[result.size - 1].to == schedule.finish()
   claim every stretch in result { stretch.from <= stretch.to }
+  claim result.sum(stretch => if stretch.use == :landing { stretch.to - stretch.from } else { 0 })
+    == 7 * 60
   claim every i in 1..result.size { result[i - 1].to == result[i].from }
   claim every stretch in result {
     every second in stretch.from..stretch.to { use_at(schedule, second) == stretch.use }
@@ -54,6 +56,25 @@ pub fn time_spent(schedule: Schedule, use: Use) -> Int {
 
   proof stretches_add_up(schedule, use, stretches(schedule))
   stretches(schedule).sum(stretch => if stretch.use == use { stretch.to - stretch.from } else { 0 })
+}
+
+// Apart from a minute for each earlier landing, the two figures for wasted runway leave nothing
+// out.
+pub proof fn the_figures_add_up(schedule: Schedule) {
+  claim schedule.finish() == 7 * 60 + time_spent(schedule, :wake) + time_spent(schedule, :idle)
+
+  stretches_add_up(schedule, :landing, stretches(schedule))
+  each_second_has_one_use(schedule, schedule.finish())
+}
+
+proof fn each_second_has_one_use(schedule: Schedule, end: Int) {
+  require end >= 0
+  claim end
+    == seconds_of(schedule, :landing, end)
+      + seconds_of(schedule, :wake, end)
+      + seconds_of(schedule, :idle, end)
+
+  if end > 0 { each_second_has_one_use(schedule, end - 1) }
 }
 
 // How many of the seconds before `end` have this use.

@@ -1,3 +1,4 @@
+import random
 import test_tabs { BrowserTab, css, open_tab }
 
 import ./helpers { move_by_keys }
@@ -32,4 +33,36 @@ test "on a quiet night, a move can turn idle time into wake" {
   move_by_keys(tab, 2, 1)
   expect runway_time(tab, "#board")
     == ["Last landing 14:40 no change", "Lost to wake 1:30 1:00 more", "Idle 6:10 1:00 less"]
+}
+
+fn seconds(time: Str) -> Int {
+  (minutes, rest) = time.cut(':')
+  60 * (minutes.to_int() else panic("no minutes")) + (rest?.to_int() else panic("no seconds"))
+}
+
+// The time that's shown under a label, if there's such a figure.
+fn shown(tab: BrowserTab, figure: Str, label: Str) -> Int? {
+  at = try tab.texts(css("{figure} .score dt")).find(label)
+  seconds(tab.texts(css("{figure} .score .figure"))[at])
+}
+
+fn expect_to_add_up(tab: BrowserTab, figure: Str) {
+  parts = ["Lost to wake", "Idle"].filter_map(label => shown(tab, figure, label))
+  expect shown(tab, figure, "Last landing") == 420 + parts.sum()
+}
+
+test "the last landing is 7:00 plus the time lost to wake plus the idle time, even during a move" {
+  set_time_limit(120s)
+  tab = open_tab("/?traffic={each("morning", "night", "8443")}")
+  tab.click("Reveal the best order")
+  var rng = random.new(1)
+  for limit in 0..8 {
+    tab.click(css(".limits button:nth-child({limit + 1})"))
+    expect_to_add_up(tab, "#answer")
+    tab.press_in(css("#board li:nth-child({2 + rng.below(7)}) .sortable-handle"), "space")
+    for key in List.filled(1 + rng.below(4), Text("up")) + ["space"] {
+      tab.press(key)
+      expect_to_add_up(tab, "#board")
+    }
+  }
 }
