@@ -36,6 +36,7 @@ The figures are right:
 - The lists of who lands sooner, who waits longer and who is worst off have exactly those aircraft, once each.
 - The chart's saving and setback for a limit are those of the order that's revealed at that limit. A limit of 0 has neither.
 - Every second before the last landing is counted once, as landing, lost to wake or idle. In a second that's lost to wake, the next aircraft is ready and is still inside somebody's gap. In an idle one, it isn't ready.
+- The last landing is at 7:00 plus the time lost to wake plus the idle time.
 - The length of the wake behind an aircraft is its gap to the next one, or a longer gap to a later one for which it's the last wake to clear. Every second that's lost to wake lies under one of these.
 
 Whatever the reader does:
@@ -66,7 +67,7 @@ The search is also compared with a slow model that tries every order.
 
 - **Best** means that the last aircraft lands soonest. Ties go to the smallest worst setback, and then to the least total waiting. So any saving outweighs any setback: at `?traffic=4276` and a limit of 6, the best order saves 0:10 and sets somebody back by 7:10.
 - **Fairness** is measured by the worst setback, which is the most that any one aircraft lands later than under first come, first served.
-- **Lost to wake** is time when the runway is clear, a minute after a landing, and the next aircraft is ready but held. Time before it's ready is idle.
+- **Lost to wake** is time when the runway is clear, a minute after a landing, and the next aircraft is ready but held. Time before it's ready is **idle**, which includes any before the first landing.
 - The limit binds the revealed order. The reader may break it, and is told who has moved too far.
 - The notice for a mistyped link stays at the top of the window, since a link may open at a figure, as in `?traffic=77.#race`. The 30 characters that it quotes are Unicode code points.
 - In high contrast, the opening and the figures keep their own colors, words and buttons included. The essay between them takes the reader's.
@@ -76,6 +77,7 @@ The search is also compared with a slow model that tries every order.
 - site/src/rules/ has the rules and their claims, with no state or views. Start at schedule.stet, search.stet and puzzle.stet.
 - site/src/lesson.stet keeps the reader's `Puzzle` in step with the address, and site/src/app.stet has the essay.
 - site/src/views/ has the figures, with their styles and page tests beside them.
+- test/ has the script that tries high contrast.
 - proofs/found/ is written by `stet prove`, to save it a long search.
 
 It uses Stet's look and icons, extra/sortable for both lists that can be dragged, extra/data_table for both tables, and extra/undo. It leaves out widgets/tabs for the limit, which sets several figures and not one panel. It leaves out tooltips and toasts too, since a class that's watching a projector needs the numbers, verdicts and notice to stay in view.

@@ -61,6 +61,11 @@ view OrderSection() {
       "On a touch screen, rest a finger on a row to lift it. With a keyboard, go to a row’s handle, press Space, use the arrow keys, and press Space again."
     </p>
     <p>
+      "The runway is "
+      <em>"idle"</em>
+      " when it’s empty because the next aircraft in your order isn’t here yet. The last landing is always at 7:00, a minute for each earlier landing, plus the time lost to wake and the idle time."
+    </p>
+    <p>
       "Keep an eye on the "
       <em>"worst setback"</em>
       ". It’s the most time that any one aircraft loses because you changed the order. A faster runway can be good for nearly everyone, and still be hard on somebody."

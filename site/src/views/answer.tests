@@ -28,7 +28,7 @@ test "the answer stays hidden until it's asked for, and leaves the reader's orde
 test "the answer says who gains and who waits" {
   tab = revealed()
   expect tab.texts(css("#answer .score dd")).join(", ")
-    == "10:00, 3:00 sooner, 2:50, 3:10 less, 32:30, 13:40 less, 1:10, Condor"
+    == "10:00, 3:00 sooner, 2:50, 3:10 less, 0:10, 0:10 more, 32:30, 13:40 less, 1:10, Condor"
   expect tab.is_visible(
     "Landing sooner: Wren, Heron, Pipit, Gull, Raven and Stork. Waiting longer: Condor and Finch."
   )

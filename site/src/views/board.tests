@@ -14,7 +14,8 @@ fn times(tab: BrowserTab) -> Text {
 test "the timeline starts as first come, first served" {
   tab = open_tab("/")
   expect names(tab) == first_come
-  expect score(tab) == "13:00, no change, 6:00, no change, 46:10, no change, 0:00, nobody"
+  expect score(tab)
+    == "13:00, no change, 6:00, no change, 0:00, no change, 46:10, no change, 0:00, nobody"
   expect times(tab) == "0:00 4:00 5:00 6:00 9:00 10:00 11:00 13:00"
   expect tab.texts(css(".strip .gap small")) == ["4:00", "3:00", "2:00"]
   expect tab.name_of(css("#board li:nth-child(2) .lane")) == "Ready at 0:10, waits 3:50"
@@ -37,13 +38,15 @@ test "one move changes the times all down the line" {
   expect times(tab) == "0:10 1:10 2:10 4:00 7:00 8:00 9:00 11:00"
   expect tab.texts(css(".strip .when small"))[..4]
     == ["3:50 sooner", "3:50 sooner", "2:10 later", "2:00 sooner"]
-  expect score(tab) == "11:00, 2:00 sooner, 3:50, 2:10 less, 30:40, 15:30 less, 2:10, Condor"
+  expect score(tab)
+    == "11:00, 2:00 sooner, 3:50, 2:10 less, 0:10, 0:10 more, 30:40, 15:30 less, 2:10, Condor"
 }
 
 test "a bad order is shown as one, and the axis grows to hold it" {
   tab = open_tab("/")
   move_by_keys(tab, 8, 1)
-  expect score(tab) == "15:20, 2:20 later, 5:00, 1:00 less, 66:50, 20:40 more, 4:20, 7 aircraft"
+  expect score(tab)
+    == "15:20, 2:20 later, 5:00, 1:00 less, 3:20, 3:20 more, 66:50, 20:40 more, 4:20, 7 aircraft"
   wait(1s)
   expect tab.texts(css("#board .axis span")).last() == "16:00"
   expect helpers.moments(tab, "#board", ".aircraft") == [200, 260, 500, 560, 620, 800, 860, 920]
@@ -56,13 +59,13 @@ test "gains and losses are colored by time, so Stork gains though it moves back"
   expect tab.texts(css(".strip .later")) == ["1:10 later", "1:00 later"]
   expect tab.texts(css(".strips li:last-child .sooner")) == ["1:00 sooner"]
   expect tab.texts(css("#board .score .sooner")) == ["3:00 sooner", "3:10 less", "13:40 less"]
-  expect tab.texts(css("#board .score .later")) == ["Condor"]
+  expect tab.texts(css("#board .score .later")) == ["0:10 more", "Condor"]
 }
 
 test "two aircraft that tie for the worst setback are counted" {
   tab = open_tab("/")
   move_by_keys(tab, 3, 1)
-  expect tab.texts(css("#board .score dd"))[6..] == ["1:30", "2 aircraft"]
+  expect tab.texts(css("#board .score dd"))[8..] == ["1:30", "2 aircraft"]
 }
 
 fn hold_condor_over_third_place(tab: BrowserTab) {

@@ -3,7 +3,7 @@ import ../rules/runway { time_spent }
 import ../rules/schedule { Schedule }
 import ../words { clock, difference }
 
-// The four figures by which an order is judged.
+// The five figures by which an order is judged.
 pub view Score(schedule: Schedule, baseline: Schedule) {
   live setback = schedule.worst_setback(baseline)
 
@@ -20,6 +20,7 @@ pub view Score(schedule: Schedule, baseline: Schedule) {
       now={time_spent(schedule, :wake)}
       before={time_spent(baseline, :wake)}
     />
+    <Measure label="Idle" now={time_spent(schedule, :idle)} before={time_spent(baseline, :idle)}/>
     <Measure label="Total waiting" now={schedule.total_wait()} before={baseline.total_wait()}/>
     <div>
       <dt>"Worst setback"</dt>

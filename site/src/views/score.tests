@@ -1,5 +1,5 @@
 import random
-import test_tabs { BrowserTab, css, open_tab }
+import test_tabs { BrowserTab, css, open_blank_tab, open_tab }
 
 import ./helpers { move_by_keys }
 
@@ -64,5 +64,19 @@ test "the last landing is 7:00 plus the time lost to wake plus the idle time, ev
       tab.press(key)
       expect_to_add_up(tab, "#board")
     }
+  }
+}
+
+test "the five figures fit, from a small phone up" {
+  set_time_limit(120s)
+  tab = open_blank_tab()
+  tab.add_touch_screen()  // A touch screen gets larger type.
+  tab.visit("/")
+  move_by_keys(tab, 8, 1)
+  tab.click("Reveal the best order")
+  for width in [320, 390, 705, 1200] {
+    tab.resize(width, 800)
+    expect tab.bounding_boxes(css(".score > div")).size == 10
+    expect not tab.overflows_horizontally(css(".score, .score *"))
   }
 }
