@@ -83,6 +83,26 @@ test "so does one that's held by a finger, until the touch is interrupted" {
   expect_nothing_moved(tab)
 }
 
+// Cards are narrowest on a small phone, and where there's first room for eight to a row.
+test "a held card grows to hold its words" {
+  set_time_limit(120s)
+  tab = open_blank_tab()
+  tab.add_touch_screen()  // A touch screen gets larger type.
+  tab.visit("/")
+  for width in [320, 390, 833] {
+    tab.resize(width, 6000)
+    card = tab.bounding_boxes(css(".flight"))[0]
+    tab.finger_down(css(".cards"), 30.0, 60.0)
+    wait(600ms)
+    tab.finger_move(css(".cards"), 2.8 * card.width, 60.0)
+    wait(1s)
+    expect_condor_held_two_back(tab)
+    expect tab.bounding_box(css(".too-far")).height <= tab.bounding_box(css(".lifted")).height + 1.0
+    tab.cancel_touch()
+    wait(1s)
+  }
+}
+
 test "three swaps of the cards find the best order, and the timeline follows" {
   tab = open_tab("/")
   expect verdict(tab) == "Promise kept. You finish at 13:00, and there’s a faster way."
