@@ -9,6 +9,9 @@
 #challenge :global(.sortable-row > *) { grid-area: 1 / 1 }
 #challenge :global(.sortable-handle) { z-index: 1; place-self: start end; margin: 0 }
 
+/* A dragged card is given the height that it was lifted with, but its words may since have wrapped. */
+#challenge :global(.lifted) { min-height: fit-content }
+
 .flight {
   --plane-size: 3.25rem;
   display: grid;
