@@ -15,7 +15,24 @@ It's a page with no server, written in Stet. Stet's pages are experimental, and 
 2. Drag the eight rows of the timeline with a mouse, a finger, or Space and the arrow keys. The times and totals change as you drag.
 3. Limit how many places anyone may move, try to find the best order, and then reveal it to see who gains and who waits. While you hold a card, the cards and the verdict show what dropping it would give.
 4. Race the orders side by side, and compare what each limit saves with what it costs.
-5. Try other traffic. The address keeps that choice, as in `?traffic=club` or `?traffic=77`, so a class can share it. Capitals don't matter. A value that names no traffic opens the morning rush, under a notice that quotes it until you choose some. New traffic forgets your order, and a reload forgets your limit too.
+5. Try other traffic, or write your own with "Edit this traffic". New traffic resets your order and Undo, hides the answer and keeps the limit.
+6. Hand in your order with "Copy my answer", or set the traffic and the limit for a class with "Copy the exercise".
+
+### Writing traffic
+
+Each of the eight flights has a name of 1 to 7 letters (A to Z) or digits, one of the four weights, and a ready time from 0:00 to 20:00, written m:ss or mm:ss. No two names may match, even ignoring capitals. Spaces around names and times are dropped. First come, first served goes by ready time, and a tie goes to the higher row. If any field is wrong, nothing is applied. If the flights are those already shown, the form only closes.
+
+### Links
+
+The address always reopens the flights, order and limit on the page, with the answer hidden and Undo empty. Every change rewrites it, and adds no step to Back. It has three parts, as in `?traffic=club&order=21345678&limit=2`.
+
+| Part | Its value | If it's missing or empty |
+|-|-|-|
+| `traffic` | `morning`, `club` or `night` in any capitals, a deal from 1 to 9999, or eight flights joined by "-". A flight is name.weight.seconds, as in `BAW12.H.30`, under the form's rules | Morning rush |
+| `order` | The landing order, as each aircraft's place under first come, first served: the digits 1 to 8, once each | First come, first served |
+| `limit` | One digit, 0 to 7 | 1 |
+
+Keys are read in any capitals, the first of a repeated key counts, and other keys are ignored. Each part is judged alone. One that can't be used opens as if it were missing, under a notice that quotes it. It stays in the address, with its notice, until you set that part or choose any traffic, but is never in a link that the page copies.
 
 ## What's proved
 
