@@ -14,3 +14,7 @@ pub fn traffic_of(weights: [Weight; 8], pauses: [u8; 8]) -> Traffic {
 }
 
 pub fn order_of(ids: [FlightId]) -> Order { Order.from_ids(ids) else panic("that isn't an order") }
+
+// Custom traffic, as a link spells it.
+pub const airline_word =
+  "UAE7.S.30-BAW12.H.30-N45X.L.65-DAL9.M.95-GABCD.L.127-KLM60.H.150-EZY3.M.221-N8.L.245"

@@ -1,4 +1,5 @@
 // What a link opens, given the value of `traffic` in its address.
+import ./custom { Custom }
 import ./scenario { Scenario }
 
 // `unknown` is a value that names no traffic, which the page has to own up to.
@@ -10,6 +11,7 @@ spec fn is_name_of(value: Str, scenario: Scenario) -> Bool {
     :club => value.lower_ascii() == "club"
     :night => value.lower_ascii() == "night"
     :dealt(deal) => value.to_int() == some(deal)
+    :custom(custom) => Custom.from_word(value) == custom
   }
 }
 

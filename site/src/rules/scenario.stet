@@ -1,6 +1,8 @@
-// The traffic that a reader can choose from. Each aircraft is named for a bird of about its size.
+// The traffic that a reader can choose from. The page's own aircraft are named for birds of about
+// their size.
 import random
 
+import ./custom { Custom }
 import ./traffic { Flight, Traffic, flight_count }
 import ./wake { Weight }
 
@@ -8,7 +10,7 @@ import ./wake { Weight }
 pub const deal_count = 9999
 pub type Deal = Int where 1 <= it <= deal_count
 
-pub type Scenario = morning | club | night | dealt(Deal)
+pub type Scenario = morning | club | night | dealt(Deal) | custom(Custom)
 
 pub fn Scenario.traffic(self) -> Traffic {
   match self {
@@ -16,6 +18,7 @@ pub fn Scenario.traffic(self) -> Traffic {
     :club => flying_club
     :night => quiet_night
     :dealt(deal) => dealt_traffic(deal)
+    :custom(custom) => custom.traffic
   }
 }
 
@@ -25,6 +28,7 @@ pub fn Scenario.title(self) -> Text {
     :club => "Flying club"
     :night => "Quiet night"
     :dealt(deal) => "Random traffic {deal}"
+    :custom(_) => "Custom traffic"
   }
 }
 
@@ -37,6 +41,7 @@ pub fn Scenario.word(self) -> Text {
     :club => "club"
     :night => "night"
     :dealt(deal) => "{deal}"
+    :custom(custom) => custom.word()
   }
 }
 
@@ -46,7 +51,7 @@ pub fn Scenario.from_word(word: Str) -> Scenario? {
     "morning" => :morning
     "club" => :club
     "night" => :night
-    else => none
+    else => :custom(try Custom.from_word(word))
   }
 }
 

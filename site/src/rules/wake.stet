@@ -1,11 +1,11 @@
 // How long one aircraft has to stay behind another. The numbers are invented for the classroom, and
 // all times in the rules are whole seconds.
 
-pub table Weight | label: Str {
-  light          | "Light"
-  medium         | "Medium"
-  heavy          | "Heavy"
-  super          | "Super"
+pub table Weight | label: Str | letter: Str {
+  light          | "Light" | "L"
+  medium         | "Medium" | "M"
+  heavy          | "Heavy" | "H"
+  super          | "Super" | "S"
 }
 
 // Even with no wake to avoid, an aircraft needs this long to slow down and leave the runway.

@@ -1,5 +1,6 @@
 import test_tabs { BrowserTab, css, open_blank_tab, open_tab, wait }
 
+import ../rules/helpers as rules_helpers { airline_word }
 import ./helpers { move_by_keys, names, notice_of, notices }
 
 with test_tabs
@@ -16,6 +17,7 @@ test "a link that names traffic, or leaves it out, gets no notice" {
     ("/?traffic=nIgHt", "Quiet night"),
     ("/?traffic=Morning", "Morning rush"),
     ("/?traffic=0077", "Random traffic 77"),
+    ("/?traffic={airline_word}", "Custom traffic"),
     ("/?traffic=", "Morning rush"),
     ("/", "Morning rush"),
   )
@@ -36,6 +38,13 @@ test "a mistyped link says so, until the reader chooses traffic" {
   tab.click("Back to Morning rush")
   expect notices(tab) == [] and tab.address() == "/?traffic=morning"
   expect names(tab).starts_with("Wren Condor")
+}
+
+test "custom traffic that breaks a rule gets the notice" {
+  last_flight = each("", "-N8.X.245", "-N8.L.1201", "-uae7.L.245")
+  tab = open_tab("/?traffic={airline_word.replace("-N8.L.245", last_flight)}")
+  expect tab.texts(css("#board h3")) == ["Morning rush"]
+  expect notices(tab) == [notice_of("UAE7.S.30-BAW12.H.30-N45X.L.65…")]
 }
 
 test "the notice comes back with its address, and goes with it" {
