@@ -3,7 +3,7 @@ import site
 
 import ./lesson
 import ./views/answer { Answer }
-import ./views/board { Board }
+import ./views/board { Board, go_to_board }
 import ./views/challenge { Challenge }
 import ./views/exercises { Exercises }
 import ./views/notice { Notice }
@@ -119,6 +119,11 @@ view ClassroomSection() {
       "Different traffic tells a different story. Pick one to start again with it. The page’s address keeps the choice, so everyone who opens your link gets the same eight aircraft."
     </p>
     <Exercises/>
+    <p>
+      "To set up a particular morning, or to ask what would happen if Condor were a Medium, press “Edit this traffic” "
+      <button class="link" on.click={go_to_board()}>"by the timeline"</button>
+      "."
+    </p>
     <p class="small-print">
       "The gaps and the flights on this page are invented, and aren’t for operational use. Real spacing also depends on speed, wind, visibility and departures."
     </p>

@@ -2,6 +2,7 @@
 import router
 import extra/sortable { Move }
 
+import ./rules/custom { Custom }
 import ./rules/link { Link }
 import ./rules/order { Limit, Order }
 import ./rules/puzzle { Puzzle }
@@ -49,6 +50,12 @@ pub fn take_back() { @current.take_back() }
 pub fn set_limit(places: Limit) { @current.set_limit(places) }
 
 pub fn toggle_answer() { @current.toggle_answer() }
+
+// The flights that are already shown aren't new traffic, so they keep their title and the reader's
+// work.
+pub fn use_custom(custom: Custom) {
+  if custom.traffic != @traffic { choose(:custom(custom)) }
+}
 
 pub fn choose(next: Scenario) {
   @current.choose(next)

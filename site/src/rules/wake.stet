@@ -2,10 +2,10 @@
 // all times in the rules are whole seconds.
 
 pub table Weight | label: Str | letter: Str {
-  light          | "Light" | "L"
-  medium         | "Medium" | "M"
-  heavy          | "Heavy" | "H"
-  super          | "Super" | "S"
+  light          | "Light"    | "L"
+  medium         | "Medium"   | "M"
+  heavy          | "Heavy"    | "H"
+  super          | "Super"    | "S"
 }
 
 // Even with no wake to avoid, an aircraft needs this long to slow down and leave the runway.

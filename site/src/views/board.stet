@@ -4,6 +4,7 @@ import ../lesson
 import ../rules/landing { landings }
 import ../rules/order { Order }
 import ../rules/runway { gap_behind }
+import ./editor { Editor }
 import ./score { Score }
 import ./strip { Strip, StripKey }
 import ./timeline { Axis, RunwayBar, RunwayKey, scale_for }
@@ -51,6 +52,24 @@ pub fn go_to_board() {
 }
 
 view Toolbar() {
+  var is_editing = false
+
+  task discard_the_form_when_the_traffic_changes {
+    restart on lesson.scenario
+
+    @is_editing = false
+  }
+
+  fn open_form() {
+    @is_editing = true
+    Window.focus("name-0")
+  }
+
+  fn close_form() {
+    @is_editing = false
+    Window.focus("edit-traffic")
+  }
+
   <div class="toolbar">
     <hgroup>
       <h3>{lesson.scenario.title()}</h3>
@@ -58,8 +77,12 @@ view Toolbar() {
         <b>"Drag a row up or down."</b>" Every change is measured against first come, first served."
       </p>
     </hgroup>
+    <button id="edit-traffic" aria-expanded={@is_editing} on.click={open_form()}>
+      "Edit this traffic"
+    </button>
     <HistoryButtons/>
   </div>
+  if @is_editing { <Editor on.close={close_form()}/> }
 }
 
 pub view HistoryButtons() {

@@ -1,15 +1,11 @@
 import test_tabs { BrowserTab, css, open_tab, wait }
-import ./helpers { board_button, move_by_keys, names }
+import ./helpers { board_button, move_by_keys, names, times }
 
 with test_tabs
 
 const first_come = "Condor Wren Finch Heron Pipit Gull Stork Raven"
 
 fn score(tab: BrowserTab) -> Text { tab.texts(css("#board .score dd")).join(", ") }
-
-fn times(tab: BrowserTab) -> Text {
-  tab.texts(css(".strip .when b")).join(" ").replace("Lands at ", "")
-}
 
 test "the timeline starts as first come, first served" {
   tab = open_tab("/")

@@ -3,6 +3,15 @@ import test_tabs { BrowserTab, css }
 // The reader's order, as the timeline lists it.
 pub fn names(tab: BrowserTab) -> Text { tab.texts(css(".strip .who b")).join(" ") }
 
+pub fn times(tab: BrowserTab) -> Text {
+  tab.texts(css(".strip .when b")).join(" ").replace("Lands at ", "")
+}
+
+// The last landing, the time lost to wake, the idle time, the total waiting and the worst setback.
+pub fn figures(tab: BrowserTab, figure: Str = "#board") -> Text {
+  tab.texts(css("{figure} .score .figure")).join(" ")
+}
+
 pub fn board_button(text: Str) -> Text { css("#board button", text: text) }
 
 // Places are counted from 1 here, as they are on the page.
