@@ -11,7 +11,7 @@ import ./rules/schedule { Schedule }
 import ./rules/traffic { FlightId, Place }
 import ./rules/verdict { Verdict, verdict_on }
 
-pub live linked = Link(router.query("traffic") else "")
+pub live linked = Link.from_query(router.url.cut('#').0.cut('?').1 else "")
 
 var current = Puzzle(@linked.scenario, 1)
 

@@ -3,7 +3,7 @@ import ../words { shortened }
 
 // Says so if the address asks for traffic that doesn't exist.
 pub view Notice() {
-  if lesson.linked.unknown is some(value) {
+  if lesson.linked.unknown.traffic is some(value) {
     <div class="notice">
       <p class="alert warning" role="alert">
         <span>

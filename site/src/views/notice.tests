@@ -13,6 +13,7 @@ fn is_in_view(tab: BrowserTab, width: Int) -> Bool {
 test "a link that names traffic, or leaves it out, gets no notice" {
   (address, title) = each(
     ("/?traffic=Club", "Flying club"),
+    ("/?Traffic=club", "Flying club"),
     ("/?traffic=CLUB", "Flying club"),
     ("/?traffic=nIgHt", "Quiet night"),
     ("/?traffic=Morning", "Morning rush"),
