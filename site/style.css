@@ -22,6 +22,8 @@
 
 html { scroll-behavior: smooth; scroll-padding: 1rem }
 html:has(.notice) { scroll-padding-top: 9rem }
+html:has(.notice:nth-child(2)) { scroll-padding-top: 12rem }
+html:has(.notice:nth-child(3)) { scroll-padding-top: 17rem }
 html, body { background: var(--paper) }
 
 .weight-light { --weight: #f5f1dc; --span: 0.55 }

@@ -6,7 +6,7 @@ import ./views/answer { Answer }
 import ./views/board { Board, go_to_board }
 import ./views/challenge { Challenge }
 import ./views/exercises { Exercises }
-import ./views/notice { Notice }
+import ./views/notice { Notices }
 import ./views/opening { Opening }
 import ./views/pair { PairFigure }
 import ./views/prices { Prices }
@@ -15,7 +15,7 @@ import ./views/race { Race }
 const config = site.Config { base: "./" }
 
 view Page() {
-  <Notice/>
+  <Notices/>
   <Opening/>
   <main>
     <WakeSection/>
@@ -116,7 +116,7 @@ view ClassroomSection() {
   <section>
     <h2>"For the classroom"</h2>
     <p>
-      "Different traffic tells a different story. Pick one to start again with it. The page’s address keeps the choice, so everyone who opens your link gets the same eight aircraft."
+      "Different traffic tells a different story. Pick one to start again with it. The page’s address keeps the traffic, your order and the limit, so everyone who opens your link sees the same."
     </p>
     <Exercises/>
     <p>

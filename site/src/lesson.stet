@@ -11,15 +11,16 @@ import ./rules/schedule { Schedule }
 import ./rules/traffic { FlightId, Place }
 import ./rules/verdict { Verdict, verdict_on }
 
-pub live linked = Link.from_query(router.url.cut('#').0.cut('?').1 else "")
+live linked = Link.from_query(router.url.cut('#').0.cut('?').1 else "")
 
-var current = Puzzle(@linked.scenario, 1)
+var current = Puzzle(@linked)
 
 // A view reads just the parts that it needs, so that a move doesn't work out the chart again.
 pub live scenario = @current.scenario
 pub live traffic = @current.traffic
 pub live order = @current.yours.order
 pub live limit = @current.limit
+pub live unknown = @current.unknown
 pub live is_revealed = @current.is_revealed
 pub live can_undo = @current.can_undo()
 pub live first_come = @current.first_come
@@ -30,7 +31,11 @@ pub live best = @current.best
 task follow_address {
   restart on @linked
 
-  @current.choose(@linked.scenario)
+  @current.follow(@linked)
+}
+
+fn rewrite_address() {
+  router.replace(safe_href("?{@current.link().query()}") else panic("a query is a safe link"))
 }
 
 // The reader's schedule, as it would be if the row or card that's held were dropped.
@@ -41,13 +46,22 @@ pub fn preview(planned: Move<FlightId>?) -> Schedule {
 
 pub fn verdict(tried: Order) -> Verdict { verdict_on(@current, tried) }
 
-pub fn set_order(next: Order) { @current.set_order(next) }
+pub fn set_order(next: Order) {
+  @current.set_order(next)
+  rewrite_address()
+}
 
 pub fn move(id: FlightId, place: Place) { set_order(@order.moved(id, place)) }
 
-pub fn take_back() { @current.take_back() }
+pub fn take_back() {
+  @current.take_back()
+  rewrite_address()
+}
 
-pub fn set_limit(places: Limit) { @current.set_limit(places) }
+pub fn set_limit(places: Limit) {
+  @current.set_limit(places)
+  rewrite_address()
+}
 
 pub fn toggle_answer() { @current.toggle_answer() }
 
@@ -59,5 +73,5 @@ pub fn use_custom(custom: Custom) {
 
 pub fn choose(next: Scenario) {
   @current.choose(next)
-  router.replace("?traffic={next.word()}")
+  rewrite_address()
 }

@@ -1,7 +1,10 @@
 import random
-import test_tabs { css, open_tab }
+import test_tabs { BrowserTab, css, open_blank_tab, open_tab, wait }
 
-import ./views/helpers { notice_of, notices }
+import ./rules/helpers as rules_helpers { airline_word }
+import ./views/helpers { board_button, figures, move_by_keys, names, notice_of, notices, times }
+
+with test_tabs
 
 type Step =
   | try_morning
@@ -25,8 +28,7 @@ fn page_for(address: Str) -> (List<Text>, List<Text>) {
 }
 
 // The steps come from a seed, since hundreds of generated runs would spend minutes loading pages.
-test "however the reader gets to an address, the page shows the traffic that it names, or a notice"
-    with test_tabs {
+test "however the reader gets to an address, the page shows the traffic that it names, or a notice" {
   set_time_limit(120s)
   var rng = random.new(each(1..=3))
   tab = open_tab("/")
@@ -65,5 +67,125 @@ test "however the reader gets to an address, the page shows the traffic that it 
     }
 
     expect (tab.texts(css("#board h3")), notices(tab)) == page_for(tab.address())
+  }
+}
+
+fn verdict_of(tab: BrowserTab) -> Text { tab.texts(css(".verdict")).join("") }
+
+test "a reload keeps the traffic, the order and the limit, but not the answer or Undo" {
+  tab = open_tab("/?traffic={airline_word}")
+  tab.click("2 places")
+  tab.click("Reveal the best order")
+  tab.click("Make it my order")
+  expect tab.address() == "/?traffic={airline_word}&order=21435876&limit=2"
+  tab.reload()
+  expect names(tab) == "BAW12 UAE7 DAL9 N45X GABCD N8 EZY3 KLM60"
+  expect verdict_of(tab).starts_with("As fast as it gets. You finish at 9:30")
+  expect tab.is_visible("Reveal the best order") and tab.is_disabled(board_button("Undo"))
+}
+
+test "every change rewrites the address, but a held row doesn't" {
+  set_time_limit(120s)
+  tab = open_tab("/?traffic=night")
+  tab.visit("/?traffic=morning&order=23145678")
+  expect names(tab).starts_with("Wren Finch Condor") and times(tab).starts_with("0:10 1:10 2:10")
+  expect figures(tab).starts_with("11:00 ")
+  expect verdict_of(tab) == "Promise broken. You’ve moved Condor too far."
+  tab.click("2 places")
+  expect tab.address() == "/?traffic=morning&order=23145678&limit=2"
+  tab.click(board_button("Start over"))
+  expect tab.address() == "/?traffic=morning&limit=2"
+  tab.click(board_button("Undo"))
+  expect tab.address() == "/?traffic=morning&order=23145678&limit=2"
+  expect tab.is_disabled(board_button("Undo"))
+  tab.press_in(css("#board li:first-child .sortable-handle"), "space")
+  tab.press("down")
+  expect tab.address() == "/?traffic=morning&order=23145678&limit=2"
+  tab.press("space")
+  expect tab.address() == "/?traffic=morning&order=32145678&limit=2"
+
+  // None of that was a step for Back.
+  tab.back()
+  expect tab.address() == "/?traffic=night"
+}
+
+test "a change moves neither the page nor the focus, even as a notice goes" {
+  set_time_limit(120s)
+  tab = open_blank_tab()
+  tab.resize(1200, 800)
+  tab.set_reduced_motion(true)
+  tab.visit(each("/#challenge", "/?order=1&limit=9#challenge"))
+  wait(100ms)
+  top = tab.bounding_box(css("#challenge")).y
+  tab.click("2 places")
+  wait(100ms)
+  expect tab.is_focused("2 places") and (tab.bounding_box(css("#challenge")).y - top).abs() < 1.0
+  tab.press_in(css("#challenge li:first-child .sortable-handle"), "space")
+  tab.press("right")
+  tab.press("space")
+  wait(1s)
+  expect tab.address() == "/?traffic=morning&order=21345678&limit=2"
+  expect tab.is_focused(css("#challenge li:nth-child(2) .sortable-handle"))
+  expect (tab.bounding_box(css("#challenge")).y - top).abs() < 1.0
+}
+
+test "Back and Forward show their own order and limit" {
+  tab = open_tab("/?traffic=club&order=13245678&limit=9")
+  before = shown(tab)
+  tab.visit("{tab.address()}#race")
+  move_by_keys(tab, 1, 2)
+  tab.click("3 places")
+  after = shown(tab)
+  tab.back()
+  expect shown(tab) == before and before != after
+  tab.forward()
+  expect shown(tab) == after
+  tab.click("Try Quiet night")
+  tab.back()
+  expect shown(tab) == before and tab.is_disabled(board_button("Undo"))
+}
+
+// All that an address is meant to keep.
+fn shown(tab: BrowserTab) -> List<Text> { tab.texts(css(".notice, #board h3, .strip, .limit h3")) }
+
+type Change = move | undo | limit | edit_traffic | other_traffic | bad_link | jump | back
+
+test "whatever the reader does, the address opens the same page for someone else" {
+  set_time_limit(180s)
+  var rng = random.new(each(1..=2))
+  tab = open_tab("/?traffic=0&order=0&limit=00")
+  teacher = open_blank_tab(browser: "teacher")
+  var depth = 0
+  for turn in 1..=30 {
+    match Change.all[rng.below(Change.all.size)] {
+      :move => move_by_keys(tab, 1 + rng.below(3), 1 + rng.below(3))
+      :undo if tab.is_enabled(board_button("Undo")) => tab.click(board_button("Undo"))
+      :limit => tab.click(css(".limits button:nth-child({1 + rng.below(4)})"))
+      :edit_traffic => {
+        tab.click("Edit this traffic")
+        tab.type("Ready time {1 + rng.below(8)}", "{rng.below(3)}:00")
+        tab.click("Use this traffic")
+      }
+      :other_traffic => tab.click(css(".exercises article:nth-child({1 + rng.below(4)}) button"))
+      :bad_link => {
+        tab.visit(
+          "/?{["traffic", "ORDER", "Limit"][rng.below(3)]}=%23+{turn}&order=87654321&limit=2"
+        )
+        depth += 1
+      }
+      :jump => {
+        tab.visit("{tab.address().cut('#').0}#figure-{turn}")
+        depth += 1
+      }
+      :back if depth > 0 => {
+        tab.back()
+        depth -= 1
+      }
+      :undo | :back => continue
+    }
+
+    teacher.visit(tab.address())
+    teacher.reload()
+    expect shown(teacher) == shown(tab)
   }
 }

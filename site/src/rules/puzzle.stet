@@ -1,5 +1,6 @@
 // What the reader has chosen so far, and the schedules that follow from it.
 import extra/undo
+import ./link { Link, Unknown, is_truthful }
 import ./order { Limit, Order }
 import ./scenario { Scenario }
 import ./schedule { Schedule }
@@ -11,6 +12,7 @@ import ./traffic { Traffic }
 pub type Puzzle {
   pub readonly scenario: Scenario,
   pub readonly limit: Limit,
+  pub readonly unknown: Unknown,
   pub readonly is_revealed: Bool,
   pub readonly traffic: Traffic,
   pub readonly first_come: Schedule,
@@ -18,6 +20,13 @@ pub type Puzzle {
   pub readonly best: Schedule,
   history: undo.History<Order>,
 }
+  // No notice outlasts the part that it's about.
+  claim is_truthful(Link {
+    scenario: @scenario,
+    order: @yours.order,
+    limit: @limit,
+    unknown: @unknown,
+  })
   claim @traffic == @scenario.traffic()
   claim @first_come == Schedule(@traffic, Order.first_come())
   claim @yours == Schedule(@traffic, @yours.order)
@@ -30,40 +39,70 @@ pub type Puzzle {
     }
   }
 
-pub fn Puzzle.new(scenario: Scenario, limit: Limit) -> Puzzle {
-  claim result.scenario == scenario and result.limit == limit
-  claim result.yours.order == Order.first_come()
+pub fn Puzzle.new(link: Link) -> Puzzle {
+  proved require is_truthful(link)
+  claim result.link() == link
   claim not result.is_revealed and not result.can_undo()
 
-  traffic = scenario.traffic()
-  first_come = Schedule(traffic, Order.first_come())
+  traffic = link.scenario.traffic()
   Puzzle {
-    scenario,
-    limit,
+    scenario: link.scenario,
+    limit: link.limit,
+    unknown: link.unknown,
     is_revealed: false,
     traffic,
-    first_come,
-    yours: first_come,
-    best: best_schedule(traffic, limit),
+    first_come: Schedule(traffic, Order.first_come()),
+    yours: Schedule(traffic, link.order),
+    best: best_schedule(traffic, link.limit),
     history: undo.History<Order>.new(),
+  }
+}
+
+// What belongs in the address.
+pub fn Puzzle.link(self) -> Link {
+  claim result.scenario == @scenario and result.order == @yours.order and result.limit == @limit
+  claim result.unknown == @unknown
+  claim Link.from_query(result.query()) == result
+
+  Link { scenario: @scenario, order: @yours.order, limit: @limit, unknown: @unknown }
+}
+
+// Shows what the address holds after Back or Forward. On the same traffic, that's one more change,
+// which Undo can take back.
+pub fn Puzzle.follow(edit self, link: Link) {
+  proved require is_truthful(link)
+  claim @link() == link
+  claim if link == old @link() { identical(self, old self) }
+  claim if link.scenario != old @scenario { not @is_revealed and not @can_undo() }
+
+  if link == @link() { return }
+  if link.scenario != @scenario {
+    self = Puzzle(link)
+  } else {
+    @set_order(link.order)
+    @set_limit(link.limit)
+    @unknown = link.unknown
   }
 }
 
 // New traffic is a new puzzle, so everything but the limit starts over.
 pub fn Puzzle.choose(edit self, next: Scenario) {
-  claim @scenario == next and @limit == old @limit
+  claim @scenario == next and @limit == old @limit and @unknown == Unknown {}
   claim if next == old @scenario {
-    identical(self, old self)
+    identical(self, Puzzle { ..old self, unknown: @unknown })
   } else {
     @yours.order == Order.first_come() and not @is_revealed and not @can_undo()
   }
 
-  if next != @scenario { self = Puzzle(next, @limit) }
+  @unknown = Unknown {}
+  if next != @scenario { self = Puzzle(Link { scenario: next, limit: @limit }) }
 }
 
 pub fn Puzzle.set_limit(edit self, limit: Limit) {
-  claim identical(self, Puzzle { ..old self, limit, best: @best })
+  claim identical(self, Puzzle { ..old self, limit, best: @best, unknown: @unknown })
+  claim @unknown == Unknown { ..old @unknown, limit: none }
 
+  @unknown.limit = none
   if limit == @limit { return }
   @limit = limit
   @best = best_schedule(@traffic, limit)
@@ -77,8 +116,10 @@ pub fn Puzzle.toggle_answer(edit self) {
 
 pub fn Puzzle.set_order(edit self, next: Order) {
   claim @yours.order == next
-  claim identical(self, Puzzle { ..old self, yours: @yours, history: @history })
+  claim identical(self, Puzzle { ..old self, yours: @yours, history: @history, unknown: @unknown })
+  claim @unknown == Unknown { ..old @unknown, order: none }
 
+  @unknown.order = none
   if next == @yours.order { return }
   @history.record(@yours.order)
   @yours = Schedule(@traffic, next)
@@ -87,8 +128,10 @@ pub fn Puzzle.set_order(edit self, next: Order) {
 pub fn Puzzle.can_undo(self) -> Bool { @history.can_undo() }
 
 pub fn Puzzle.take_back(edit self) {
-  claim identical(self, Puzzle { ..old self, yours: @yours, history: @history })
+  claim identical(self, Puzzle { ..old self, yours: @yours, history: @history, unknown: @unknown })
+  claim @unknown == Unknown { ..old @unknown, order: none }
 
+  @unknown.order = none
   var order = @yours.order
   @history.undo(edit order)
   @yours = Schedule(@traffic, order)

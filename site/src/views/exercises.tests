@@ -75,7 +75,7 @@ test "a link to one figure of the same traffic keeps the reader's work, and so d
   tab = open_tab("/")
   tab.click("Try Flying club")
   move_by_keys(tab, 1, 2)
-  tab.visit("/?traffic=club#race")
+  tab.visit("/?traffic=club&order=21345678#race")
   expect names(tab).starts_with("Wren Condor")
   tab.back()
   expect names(tab).starts_with("Wren Condor") and tab.is_enabled(board_button("Undo"))
