@@ -1,5 +1,5 @@
-// Opens the built site in Chromium, for what Stet's page tests can't do: turn on forced colors, and
-// read the pixels that reach the screen.
+// Opens the built site in Chromium, for what Stet's page tests can't do: turn on forced colors, read
+// the pixels that reach the screen, and refuse the clipboard.
 import { spawn } from "node:child_process";
 import { once } from "node:events";
 import { mkdtemp, readFile, rm } from "node:fs/promises";
@@ -10,9 +10,10 @@ import { decodePng } from "./pixels.mjs";
 
 const types = { ".html": "text/html", ".js": "text/javascript", ".css": "text/css", ".svg": "image/svg+xml" };
 
+// The site is served at the top, and again in /class/.
 async function serve(folder) {
   const server = createServer(async (request, response) => {
-    const path = new URL(request.url, "http://site").pathname.replace(/\/$/, "/index.html");
+    const path = new URL(request.url, "http://site").pathname.replace(/^\/class\//, "/").replace(/\/$/, "/index.html");
     const body = await readFile(join(folder, path)).catch(() => null);
     response.writeHead(body ? 200 : 404, { "content-type": types[extname(path)] ?? "text/plain" }).end(body);
   });
@@ -45,6 +46,7 @@ function tabOf(send, origin) {
   }
 
   return {
+    origin,
     send,
     run,
 

@@ -9,6 +9,7 @@ import ../rules/verdict { is_too_far }
 import ../words { clock, name_list, places }
 import ./board { HistoryButtons }
 import ./plane { Plane }
+import ./sharing { Sharing }
 
 pub view Challenge() {
   live cards = sortable.board(
@@ -41,6 +42,7 @@ pub view Challenge() {
         if lesson.is_revealed { "Hide the best order" } else { "Reveal the best order" }
       </button>
     </div>
+    <Sharing order={@shown.order}/>
   </figure>
 }
 

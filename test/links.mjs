@@ -1,0 +1,64 @@
+#!/usr/bin/env node
+// Tries the built page's links where a real browser gets in the way.
+import assert from "node:assert/strict";
+import { test } from "node:test";
+import { setTimeout as sleep } from "node:timers/promises";
+import { withTab } from "./support/chromium.mjs";
+
+await withTab(process.env.SITE, async tab => {
+  // Waits up to 20 seconds for the page to give this answer.
+  async function expectSoon(question, expected) {
+    for (let tries = 0; tries < 400 && await tab.run(question) !== expected; tries++) await sleep(50);
+    assert.equal(await tab.run(question), expected);
+  }
+
+  const address = () => location.href;
+  const status = () => document.querySelector(".sharing [role=status]").textContent;
+  const linkShown = () => document.querySelector(".sharing textarea")?.value ?? "none";
+
+  // A page that's served by plain HTTP has no clipboard at all.
+  const refusals = {
+    "refuses": () => { navigator.clipboard.writeText = () => Promise.reject(new DOMException("", "NotAllowedError")); },
+    "has no clipboard": () => { delete Navigator.prototype.clipboard; },
+  };
+
+  for (const [way, refuse] of Object.entries(refusals)) {
+    await test(`if the browser ${way}, the link is shown until it's out of date`, async () => {
+      await tab.visit("/?traffic=club&order=21345678&limit=9");
+      await tab.run(refuse);
+      await tab.click(".sharing button:nth-child(1)");
+      await expectSoon(linkShown, `${tab.origin}/?traffic=club&order=21345678`);
+      await expectSoon(status, "This browser wouldn’t copy the link, so copy it from here.");
+      await tab.click(".sharing button:nth-child(2)");
+      await expectSoon(linkShown, `${tab.origin}/?traffic=club`);
+      await tab.click(".limits button:nth-child(3)");
+      await expectSoon(linkShown, "none");
+    });
+  }
+
+  for (const path of ["/class/", "/class/index.html"]) {
+    await test(`at ${path}, the address and the copied link stay there`, async () => {
+      await tab.visit(`${path}?traffic=night#race`);
+      await tab.run(() => { navigator.clipboard.writeText = async text => { window.copied = text; }; });
+      await tab.click(".limits button:nth-child(3)");
+      await expectSoon(address, `${tab.origin}${path}?traffic=night&limit=2`);
+      await tab.click(".sharing button");
+      await expectSoon(() => window.copied, `${tab.origin}${path}?traffic=night&limit=2`);
+      await expectSoon(status, "Copied");
+    });
+  }
+
+  // Chromium ignores changes of address past 200 in ten seconds, and a held key can get there.
+  await test("the address catches up with a burst of changes", async () => {
+    await tab.visit("/");
+    await tab.run(async () => {
+      for (const limit of [...Array.from({ length: 300 }, (_, i) => i % 2), 2]) {
+        document.querySelectorAll(".limits button")[limit].click();
+        await new Promise(resolve => setTimeout(resolve));
+      }
+    });
+
+    await expectSoon(address, `${tab.origin}/?traffic=morning&limit=2`);
+    await expectSoon(() => document.querySelector(".limits [aria-pressed=true]").textContent, "2");
+  });
+});
