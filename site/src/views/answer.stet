@@ -18,6 +18,9 @@ pub view Answer() {
         if @is_yours { "This is your order" } else { "Make it my order" }
       </button>
     </div>
+    if lesson.best.finish() == lesson.first_come.finish() {
+      <p><b>"No order within this limit finishes sooner than first come, first served."</b></p>
+    }
     <Score schedule={lesson.best} baseline={lesson.first_come}/>
     <Comparison before={lesson.first_come} after={lesson.best}/>
     <hgroup>

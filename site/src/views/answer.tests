@@ -60,6 +60,19 @@ test "the answer follows the limit" {
   expect tab.is_visible("Landing sooner: nobody. Waiting longer: nobody.")
 }
 
+test "the answer says so when it saves nothing, and only then" {
+  no_saving = "No order within this limit finishes sooner than first come, first served."
+  tab = revealed()
+  expect not tab.is_visible(no_saving)
+  tab.click("0 places")
+  expect tab.is_visible(no_saving)
+
+  // The last aircraft comes too late for any order to save time.
+  tab.visit("/?traffic=A.S.0-B.L.0-C.L.0-D.L.0-E.L.0-F.L.0-G.L.0-H.L.1200&limit=7")
+  tab.click("Reveal the best order")
+  expect tab.is_visible(no_saving)
+}
+
 test "the answer follows new traffic, at the limit that was kept" {
   tab = revealed()
   tab.click("2 places")

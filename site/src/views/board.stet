@@ -30,7 +30,8 @@ pub view Board() {
     <Score schedule={@shown} baseline={lesson.first_come}/>
     <div>
       <div class="board-row ruler">
-        <small>"Aircraft"</small><Axis scale={@scale}/><small>"Lands at"</small>
+        <small>"Aircraft"</small><small class="ready">"Ready"</small>
+        <Axis scale={@scale}/><small class="when">"Lands at"</small>
       </div>
       <sortable.Column board={@rows} index={0} label="Landing order" class="strips">
         view row(id) {

@@ -1,4 +1,5 @@
 import test_tabs { BrowserTab, css, open_tab, wait }
+import ../rules/helpers as rules_helpers { airline_word }
 import ./helpers { board_button, move_by_keys, names, times }
 
 with test_tabs
@@ -16,6 +17,12 @@ test "the timeline starts as first come, first served" {
   expect tab.texts(css(".strip .gap small")) == ["4:00", "3:00", "2:00"]
   expect tab.name_of(css("#board li:nth-child(2) .lane")) == "Ready at 0:10, waits 3:50"
   expect tab.name_of(css("#board .runway-bar")) == "Runway time: landing 7:00, wake 6:00, idle 0:00"
+}
+
+test "each row shows its own ready time in figures" {
+  tab = open_tab("/?traffic={airline_word}&order=51234678")
+  expect names(tab).starts_with("GABCD UAE7")
+  expect tab.texts(css(".strip .ready")).join(" ") == "2:07 0:30 0:30 1:05 1:35 2:30 3:41 4:05"
 }
 
 test "each mark is drawn under its time on the axis" {

@@ -23,6 +23,7 @@
 }
 
 .place { justify-self: start; margin: 0 0.6rem -0.25rem; color: var(--night-muted) }
+.weight { color: var(--weight); font-size: 0.8rem }
 .flight small { color: var(--night-muted) }
 .too-far { background: #ff8f7d1a; box-shadow: inset 0 0 0 2px var(--later) }
 .too-far small { color: var(--later) }
@@ -32,5 +33,5 @@
 @media (max-width: 52rem) {
   #challenge :global(.cards) { grid-template-columns: repeat(4, minmax(0, 1fr)) }
   .flight { --plane-size: 2.6rem }
-  .flight small { font-size: 0.7rem }
+  .flight :is(small, .weight) { font-size: 0.7rem }
 }

@@ -81,6 +81,7 @@ view Card(landing: Landing) {
     <span class="place">"{landing.place + 1}"</span>
     <Plane weight={landing.flight.weight}/>
     <b>{landing.flight.name}</b>
+    <span class="weight weight-{landing.flight.weight.name}">{landing.flight.weight.label}</span>
     <small>
       {words.shift(landing.shift)}
       if breaks_limit { ", too far" }

@@ -1,5 +1,6 @@
 import test_tabs { BrowserTab, css, open_blank_tab, open_tab, wait }
 
+import ../rules/helpers as rules_helpers { airline_word }
 import ./helpers { move_by_keys, names }
 
 with test_tabs
@@ -13,6 +14,12 @@ test "the limit says how many orders it leaves" {
   tab.click("3 places")
   expect tab.is_visible("Nobody moves more than 3 places")
   expect tab.is_visible("That allows 2,069 of the 40,320 possible orders.")
+}
+
+test "each card names its weight" {
+  tab = open_tab("/?traffic={airline_word}&order=51234678")
+  expect tab.texts(css(".flight :is(b, .weight)")).join(" ")
+    == "GABCD Light UAE7 Super BAW12 Heavy N45X Light DAL9 Medium KLM60 Heavy EZY3 Medium N8 Light"
 }
 
 test "those who moved too far, in either direction, are named until the limit allows it" {

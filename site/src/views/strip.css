@@ -3,6 +3,7 @@
 .who, .when { display: grid; line-height: 1.2; white-space: nowrap }
 .who small { color: var(--weight) }
 .when { justify-items: end }
+.ready { color: var(--night-muted) }
 
 .lane { position: relative; height: 2.6rem }
 
@@ -48,6 +49,7 @@
 }
 
 @media (max-width: 44rem) {
-  .lane { --plane-size: 1.7rem }
-  .gap small { bottom: 50%; margin-left: 0.1rem }
+  .who, .when { display: flex; align-items: baseline; gap: 0.35rem; padding-top: 0.3rem }
+  .lane { --plane-size: 1.7rem; height: 1.8rem }
+  .gap small { margin-left: 0.1rem }
 }

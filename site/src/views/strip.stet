@@ -14,6 +14,8 @@ pub view Strip(landing: Landing, gap: Int, scale: Scale) {
       <b>{flight.name}</b>
       <small>{flight.weight.label}</small>
     </div>
+    // The lane says this to a screen reader.
+    <span class="ready" aria-hidden="true">{clock(flight.ready)}</span>
     // Each row starts to slide a little after the one above, so a delay is seen passing down.
     <div
       class="lane"
