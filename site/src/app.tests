@@ -95,15 +95,20 @@ test "every figure draws the reader's new leader with its own name and shape" {
     ".strips li:first-child",
     ".cards li:first-child",
     ".outcomes tbody tr:has(.plane)",
-    "#race .lane:nth-child(3) .aircraft",
   ] {
     expect tab.texts(css(leader))[0].contains("Wren")
     expect tab.texts(css("{leader}:has(.plane.weight-light)"))[0].contains("Wren")
   }
+
+  yours = "#race .lane:nth-child(3)"
+  leader = tab.bounding_boxes(css("{yours} .aircraft"))[0]
+  expect tab.bounding_boxes(css("{yours} .aircraft:has(.weight-light)"))[0] == leader
+  name = tab.bounding_box(css("{yours} small", text: "Wren"))
+  expect leader.x < name.x + name.width / 2.0 < leader.x + leader.width
 }
 
 // These are all placed by a time, so a longer schedule or a narrower screen brings them together.
-const labels = ".axis span, .gap small, .when > *, .aircraft small"
+const labels = ".axis span, .gap small, .when > *, .name-tags small"
 
 // 8443 is the deal with the slowest first come, first served. The last order is the slowest that
 // the page can build, at 27:40.

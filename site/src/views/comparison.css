@@ -1,21 +1,9 @@
-#comparison { padding: 1rem 1.5rem; border-block: 1px solid var(--night-line) }
+#comparison { --plane-size: 2.4rem; --slide: 0.4s; padding: 1rem 1.5rem; border-block: 1px solid var(--night-line) }
 
 h4 { margin: 0.25rem -1.5rem; font: 600 0.9rem var(--font-sans) }
 
-.lineup { position: relative; height: 4rem }
-
-.aircraft {
-  position: absolute;
-  inset-block: 0;
-  display: flex;
-  flex-direction: column;
-  align-items: center;
-  justify-content: flex-end;
-  translate: -50%;
-  transition: left 0.4s;
-}
-
-.after .aircraft { flex-direction: column-reverse }
+.lineup { position: relative; height: var(--plane-size) }
+.aircraft { position: absolute; translate: -50%; transition: left 0.4s }
 
 .threads { display: block; width: 100%; height: 6rem; overflow: visible }
 
@@ -49,6 +37,4 @@ h4 { margin: 0.25rem -1.5rem; font: 600 0.9rem var(--font-sans) }
 @media (max-width: 58rem) {
   #comparison { --plane-size: 1.6rem; padding-inline: 0.9rem }
   h4 { margin-inline: -0.9rem }
-  .lineup { height: 4.75rem }
-  .aircraft small { font-size: 0.8rem; line-height: 1; writing-mode: vertical-rl }
 }

@@ -2,6 +2,7 @@
 import ../rules/landing { direction, landings }
 import ../rules/schedule { Schedule }
 import ../words { clock }
+import ./name_tags { NameTags }
 import ./plane { Plane }
 import ./timeline { Axis, RunwayBar, Scale, scale_for }
 
@@ -11,6 +12,7 @@ pub view Comparison(before: Schedule, after: Schedule) {
 
   <div id="comparison">
     <h4>"First come, first served"</h4>
+    <NameTags schedule={before} scale={@scale} are_above={true}/>
     <div class="lineup before"><Lineup schedule={before} scale={@scale}/></div>
     <RunwayBar schedule={before} scale={@scale}/>
     <Threads before={before} after={after} scale={@scale}/>
@@ -27,6 +29,7 @@ pub view Comparison(before: Schedule, after: Schedule) {
         </span>
       }
     </div>
+    <NameTags schedule={after} scale={@scale}/>
     <h4>"The best order"</h4>
     <Axis scale={@scale}/>
   </div>
@@ -36,7 +39,7 @@ pub view Comparison(before: Schedule, after: Schedule) {
 view Lineup(schedule: Schedule, scale: Scale) {
   for landing in landings(schedule).sorted_by(landing => landing.id) {
     <span class="aircraft" aria-hidden="true" style.left="{scale.percent(landing.time)}%">
-      <small>{landing.flight.name}</small><Plane weight={landing.flight.weight}/>
+      <Plane weight={landing.flight.weight}/>
     </span>
   }
 }

@@ -8,9 +8,9 @@
 .sky {
   --plane-size: 2.75rem;
   display: grid;
-  grid-template-columns: 9% 1fr;
+  grid-template: var(--plane-size) auto / 9% minmax(0, 1fr);
   align-items: center;
-  height: 5rem;
+  padding: 0.4rem 0.75rem 0.4rem 0;
   isolation: isolate;
   overflow: clip;
   border-radius: 0.5rem;
@@ -24,14 +24,10 @@
 .line > span { position: absolute }
 .trail { height: 1rem; translate: 0 -50%; color: var(--wake) }
 .aircraft { z-index: 2; translate: -50% -50% }
-.aircraft small { position: absolute; top: 100%; left: 50%; translate: -50%; font-size: 0.72rem }
-
-/* Names go above and below in turn, since a minute can be narrower than a name. */
-.aircraft:nth-child(even of .aircraft) small { top: auto; bottom: 100% }
+.names { grid-column: 2 }
 
 @media (max-width: 52rem) {
-  .sky { --plane-size: 1.6rem; height: 3rem }
+  .sky { --plane-size: 1.6rem }
   .tarmac { height: 1.3rem }
   .trail { height: 0.6rem }
-  .aircraft small { display: none }
 }

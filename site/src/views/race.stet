@@ -8,6 +8,7 @@ import ../rules/schedule { Schedule }
 import ../rules/traffic { flight_count }
 import ../rules/wake { shortest_gap }
 import ../words { clock, places }
+import ./name_tags { NameTags }
 import ./plane { Plane }
 import ./timeline { Scale, scale_for }
 
@@ -112,6 +113,7 @@ view Lane(entrant: Entrant, now: Int, scale: Scale) {
       <div class="line" style.left="{-scale.percent(now)}%">
         <Line schedule={entrant.schedule} now={now} scale={scale}/>
       </div>
+      <div class="names"><NameTags schedule={entrant.schedule} scale={scale} start={now}/></div>
     </div>
   </div>
 }
@@ -131,7 +133,7 @@ view Line(schedule: Schedule, now: Int, scale: Scale) {
       style.left="{scale.percent(landing.time)}%"
       style.opacity="{opacity(now - landing.time)}%"
     >
-      <Plane weight={landing.flight.weight}/><small>{landing.flight.name}</small>
+      <Plane weight={landing.flight.weight}/>
     </span>
   }
 }

@@ -59,7 +59,7 @@ test "an aircraft reaches the runway at its landing time" {
   tab = open_tab("/")
   tab.type("Clock", "360")
   runway = tab.bounding_boxes(css("#race .tarmac"))[0]
-  heron = tab.bounding_boxes(css("#race .aircraft", text: "Heron"))[0]
+  heron = tab.bounding_boxes(css("#race .aircraft:has(.weight-heavy)"))[0]
   expect (heron.x + heron.width / 2.0 - runway.x - runway.width).abs() < 1.0
 }
 
