@@ -1,7 +1,8 @@
 import random
 import test_tabs { BrowserTab, css, open_blank_tab, open_tab, wait }
 
-import ./views/helpers { board_button, move_by_keys, names }
+import ./rules/helpers as rules_helpers { crowd_word }
+import ./views/helpers { board_button, figures, move_by_keys, names }
 
 with test_tabs
 
@@ -110,8 +111,20 @@ test "every figure draws the reader's new leader with its own name and shape" {
 // These are all placed by a time, so a longer schedule or a narrower screen brings them together.
 const labels = ".axis span, .gap small, .when > *, .name-tags small"
 
+fn overlapping(tab: BrowserTab, selector: Str) -> List<Text> {
+  (words, boxes) = (tab.texts(css(selector)), tab.bounding_boxes(css(selector)))
+  var pairs = List<Text>()
+  for i, box in boxes {
+    for j in 0..i {
+      if box.overlaps(boxes[j]) { pairs.push("{words[j]} and {words[i]}") }
+    }
+  }
+
+  pairs
+}
+
 // 8443 is the deal with the slowest first come, first served. The last order is the slowest that
-// the page can build, at 27:40.
+// the page's own traffic allows, at 27:40.
 test "no label on a timeline is printed over another" {
   set_time_limit(120s)
   (traffic, moves) = each(
@@ -132,13 +145,78 @@ test "no label on a timeline is printed over another" {
   var collisions = List<Text>()
   for width in [320, 390, 720, 844, 940, 1024, 1280] {
     tab.resize(width, 800)
-    (words, boxes) = (tab.texts(css(labels)), tab.bounding_boxes(css(labels)))
-    for i, box in boxes {
-      for j in 0..i {
-        if box.overlaps(boxes[j]) { collisions.push("{words[j]} and {words[i]} at {width}") }
-      }
-    }
+    collisions.append(overlapping(tab, labels).map(pair => "{pair} at {width}"))
   }
 
   expect collisions == []
+}
+
+// These are as wide as the traffic's names and times make them.
+const other_labels =
+  ".ruler > small, .strip .who > *, .strip .ready, .flight > b, .outcomes .who b, .saved b, .half b"
+
+// Each of these has to hold all that's in it.
+const holders = [
+  "html",
+  ".score *",
+  ".strip",
+  ".strip > :not(.lane)",
+  ".flight",
+  "#answer *:has(table)",
+  ".chart button",
+  "#editor input",
+]
+
+fn expect_to_be_readable(tab: BrowserTab, width: Int) {
+  tab.resize(width, 800)
+  spilling = holders.filter(holder => tab.overflows_horizontally(css(holder)))
+  expect (width, overlapping(tab, "{labels}, {other_labels}"), spilling) == (width, [], [])
+
+  // A name is on the timeline, a card, the answer's two runways and its table, and three in the
+  // race.
+  shown = tab.texts(css(".who b, .flight > b, .name-tags small"))
+  for name in names(tab).split(' ') { expect shown.count(it => it == name) == 8 }
+  sky = tab.bounding_boxes(css(".sky"))[0]
+  for box in tab.bounding_boxes(css(".sky small")) {
+    expect sky.x <= box.x and box.x + box.width <= sky.x + sky.width
+  }
+}
+
+fn open_everything(address: Str, is_touch: Bool) -> BrowserTab {
+  tab = open_blank_tab()
+  if is_touch { tab.add_touch_screen() }
+  tab.set_reduced_motion(true)
+  tab.visit(address)
+  tab.click("Reveal the best order")
+  tab.click("Edit this traffic")
+  tab
+}
+
+test "a crowd with the widest names can be read, in its best order and its worst" {
+  set_time_limit(120s)
+  tab = open_everything("/?traffic={crowd_word}&limit=7", is_touch: each(false, true))
+  expect figures(tab) == "20:00 0:00 13:00 21:00 0:00"
+  expect tab.is_visible("No order within this limit finishes sooner than first come, first served.")
+  for width in [390, 1200] { expect_to_be_readable(tab, width) }
+  move_by_keys(tab, 8, 1)
+  expect figures(tab) == "27:00 0:00 20:00 168:00 21:00"
+  for width in [390, 1200] { expect_to_be_readable(tab, width) }
+}
+
+// The first has the latest finish, and the second makes everyone wait. The last has the shortest
+// names.
+test "so can the most extreme traffic, on either side of each change of layout" {
+  set_time_limit(180s)
+  (name, weights, ready, order) = each(
+    ("WWWWWW", "SLSLSLSL", 1200, "12345678"),
+    ("WWWWWW", "LSLSLSLS", 0, "81234567"),
+    ("", "MMMMMMMM", 1200, "87654321"),
+  )
+
+  flights = List.filled_by(
+    8,
+    i => "{name}{"WMQGOCDH"[i..i + 1]}.{weights[i..i + 1]}.{if i < 7 { ready } else { 1200 }}",
+  )
+  tab = open_everything("/?traffic={flights.join("-")}&order={order}&limit=7", is_touch: true)
+  for width in [320, 390, 704, 705, 832, 833, 928, 929, 1200] { expect_to_be_readable(tab, width) }
 }

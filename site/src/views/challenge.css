@@ -23,6 +23,7 @@
 }
 
 .place { justify-self: start; margin: 0 0.6rem -0.25rem; color: var(--night-muted) }
+.flight b { overflow-wrap: anywhere }
 .weight { color: var(--weight); font-size: 0.8rem }
 .flight small { color: var(--night-muted) }
 .too-far { background: #ff8f7d1a; box-shadow: inset 0 0 0 2px var(--later) }
@@ -34,4 +35,8 @@
   #challenge :global(.cards) { grid-template-columns: repeat(4, minmax(0, 1fr)) }
   .flight { --plane-size: 2.6rem }
   .flight :is(small, .weight) { font-size: 0.7rem }
+}
+
+@media (max-width: 44rem) {
+  .flight b { font-size: 0.8rem }
 }

@@ -27,6 +27,7 @@ h4 { margin: 0.25rem -1.5rem; font: 600 0.9rem var(--font-sans) }
   font-size: 0.8rem;
   line-height: 1.1rem;
   text-align: center;
+  white-space: nowrap;
   transition: left 0.4s, width 0.4s;
 }
 

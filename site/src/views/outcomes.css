@@ -19,6 +19,10 @@
 
 @media (max-width: 44rem) {
   .outcomes :global(:is(th, td)) { padding-inline: 0.2rem; font-size: 0.75rem }
+  .outcomes :global(:is(td, td *, th, th *)) { white-space: normal }
+  .outcomes .was { display: inline-block; white-space: pre }
+  .outcomes :global(:is(th, td):first-child) { padding-left: 0 }
+  .outcomes :global(:is(th, td):last-child) { padding-right: 0 }
   .outcomes :global(th:last-child) { width: auto }
   .who { --plane-size: 1.25rem; gap: 0.2rem }
   .change { display: block }

@@ -26,3 +26,7 @@ i { background: currentColor }
 .limit small { color: var(--night-muted); font-size: 0.72rem }
 
 .reading { font-size: 1.05rem }
+
+@media (max-width: 30rem) {
+  .half b { font-size: 0.75rem }
+}
