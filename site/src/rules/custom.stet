@@ -50,22 +50,93 @@ pub fn are_alike(name: Str, other: Str) -> Bool { name.lower_ascii() == other.lo
 pub fn Custom.word(self) -> Text {
   claim Custom.from_word(result) == self
 
-  @traffic.flights.map(flight_word).join("-")
+  words = @traffic.flights.map(flight_word)
+  proof splitting_undoes_joining(words)
+  word = words.join("-")
+  prove spell(word.parts('-'), @traffic.flights)
+  prove read_flights(word) returns _
+  prove read_flights(word) == some(@traffic.flights)
+  proof sorted_rows_stay_put(self)
+  word
 }
 
-pub fn Custom.from_word(word: Str) -> Custom? {
+proof fn splitting_undoes_joining(words: [[u8]]) {
+  require words.size > 0 and every word in words { not word.has('-') }
+  claim words.join("-").parts('-') == words
+
+  if words.size > 1 {
+    splitting_undoes_joining(words[..words.size - 1])
+    parts_join(words[..words.size - 1].join("-"), '-', words[words.size - 1])
+  }
+}
+
+proof fn sorted_rows_stay_put(custom: Custom) {
+  spec rows = custom.traffic.flights
+  claim Custom.from_flights(rows) == custom
+
+  if Custom.from_flights(rows) is some(again) {
+    stable_sorts_agree(again.traffic.flights, rows, rows, (one, other) => one.ready < other.ready)
+  }
+}
+
+pub fn Custom.from_word(word: Str) -> Custom? { Custom.from_flights(try read_flights(word)) }
+
+// Stops at a ninth flight, however long the word is.
+fn read_flights(word: Str) -> List<Flight>? {
+  claim every flights: List<Flight> {
+    if flights.size == 8 and spell(word.parts('-'), flights) { result == some(flights) }
+  }
+
+  // So no word that names other traffic can be taken for these.
+  claim result is none or word.has('.')
+  claim never panics
+  claim terminates
+
   var rows = List<Flight>()
-  for part in word.split('-') { rows.push(try read_flight(part)) }
-  Custom.from_flights(rows)
+  for part in word.split('-') {
+    invariant rows.size <= 8 and _rest.remaining() == word.parts('-')[rows.size..]
+    invariant rows.is_empty() or word.has('.')
+    invariant every flights: List<Flight> {
+      if spell(word.parts('-'), flights) { rows == flights[..rows.size] }
+    }
+
+    prove every flights: List<Flight> {
+      if spell(word.parts('-'), flights) {
+        rows.size < flights.size and read_flight(part) == flights[rows.size]
+      }
+    }
+
+    if rows.size == flight_count { return none }
+    rows.push(try read_flight(part))
+  }
+
+  rows
 }
 
-fn flight_word(flight: Flight) -> Text { "{flight.name}.{flight.weight.letter}.{flight.ready}" }
+spec fn spell(parts: [[u8]], flights: [Flight]) -> Bool {
+  parts.size == flights.size and every i, flight in flights { spells(parts[i], flight) }
+}
+
+spec fn spells(word: [u8], flight: Flight) -> Bool {
+  is_allowed_name(flight.name) and word == "{flight.name}.{flight.weight.letter}.{flight.ready}"
+}
+
+fn flight_word(flight: Flight) -> Text {
+  claim if is_allowed_name(flight.name) { spells(result, flight) and not result.has('-') }
+
+  "{flight.name}.{flight.weight.letter}.{flight.ready}"
+}
 
 fn read_flight(word: Str) -> Flight? {
-  [name, letter, seconds] = word.split('.').list() else return none
+  claim every flight: Flight {
+    if spells(word, flight) { result == flight }
+  }
+
+  (name, some(rest)) = word.cut('.') else return none
+  (letter, some(seconds)) = rest.cut('.') else return none
   Flight {
     name: unicode.trim(name),
-    weight: try Weight.all.first_where(weight => weight.letter == letter.upper_ascii()),
+    weight: try Weight.all.first_where(weight => letter.equals_no_case_ascii(weight.letter)),
     ready: try u16.of(try unicode.trim(seconds).parse_digits(10)),
   }
 }

@@ -16,7 +16,8 @@ pub fn traffic_of(weights: [Weight; 8], pauses: [u8; 8]) -> Traffic {
 pub fn order_of(ids: [FlightId]) -> Order { Order.from_ids(ids) else panic("that isn't an order") }
 
 // Eight Lights with the widest of names. Seven come at once, and the last as late as it can.
-pub const crowd_word = List.filled_by(8, i => "WWWWWW{i + 1}.L.{if i < 7 { 0 } else { 1200 }}").join("-")
+pub const crowd_word =
+  List.filled_by(8, i => "WWWWWW{i + 1}.L.{if i < 7 { 0 } else { 1200 }}").join("-")
 
 // Custom traffic, as a link spells it.
 pub const airline_word =

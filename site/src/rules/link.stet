@@ -4,31 +4,51 @@ import url
 import ./custom { Custom }
 import ./order { Limit, Order }
 import ./scenario { Scenario }
-import ./traffic { FlightId }
+import ./traffic { FlightId, flight_count }
 
 pub const usual_limit = 1
 
-pub data Link {
-  scenario: Scenario,
-  order: Order = Order.first_come(),
-  limit: Limit = usual_limit,
-  unknown: Unknown = Unknown {},
+pub type Link {
+  pub readonly scenario: Scenario,
+  pub readonly order: Order,
+  pub readonly limit: Limit,
+  pub readonly unknown: Unknown,
 }
+  claim is_truthful(@unknown, @scenario, @order, @limit)
 
 // The values in an address that can't be used, which the page has to own up to.
 pub data Unknown { traffic: Text? = none, order: Text? = none, limit: Text? = none }
 
 // Whether each unknown value really is one, and its part is what the notice says.
-pub spec fn is_truthful(link: Link) -> Bool {
-  (if link.unknown.traffic is some(value) {
-    not value.is_empty() and Scenario.from_word(value) is none and link.scenario == :morning
-  })
-    and (if link.unknown.order is some(value) {
-      not value.is_empty() and read_order(value) is none and link.order == Order.first_come()
-    })
-    and (if link.unknown.limit is some(value) {
-      not value.is_empty() and read_limit(value) is none and link.limit == 1
-    })
+pub spec fn is_truthful(unknown: Unknown, scenario: Scenario, order: Order, limit: Limit) -> Bool {
+  if unknown.traffic is some(value) {
+    if value.is_empty() or Scenario.from_word(value) is not none or scenario != :morning {
+      return false
+    }
+  }
+
+  if unknown.order is some(value) {
+    if value.is_empty() or read_order(value) is not none or order != Order.first_come() {
+      return false
+    }
+  }
+
+  if unknown.limit is some(value) {
+    if value.is_empty() or read_limit(value) is not none or limit != 1 { return false }
+  }
+
+  true
+}
+
+pub fn Link.to(
+  scenario: Scenario,
+  order: Order = Order.first_come(),
+  limit: Limit = usual_limit,
+  unknown: Unknown = Unknown {},
+) -> Link {
+  proved require is_truthful(unknown, scenario, order, limit)
+
+  Link { scenario, order, limit, unknown }
 }
 
 spec fn is_name_of(value: Str, scenario: Scenario) -> Bool {
@@ -77,34 +97,26 @@ pub fn Link.new(traffic: Str, order: Str, limit: Str) -> Link {
   claim if traffic.is_empty() { result.unknown.traffic is none }
   claim if order.is_empty() { result.unknown.order is none }
   claim if limit.is_empty() { result.unknown.limit is none }
-  claim is_truthful(result)
 
-  var link = Link { scenario: :morning }
-  if Scenario.from_word(traffic) is some(named) {
-    link.scenario = named
-  } else if not traffic.is_empty() {
-    link.unknown.traffic = traffic
+  (scenario, ordered, limited) = (Scenario.from_word(traffic), read_order(order), read_limit(limit))
+  Link {
+    scenario: scenario else :morning,
+    order: ordered else Order.first_come(),
+    limit: limited else usual_limit,
+    unknown: Unknown {
+      traffic: to_own_up_to(traffic, scenario is none),
+      order: to_own_up_to(order, ordered is none),
+      limit: to_own_up_to(limit, limited is none),
+    },
   }
+}
 
-  if read_order(order) is some(named) {
-    link.order = named
-  } else if not order.is_empty() {
-    link.unknown.order = order
-  }
-
-  if read_limit(limit) is some(named) {
-    link.limit = named
-  } else if not limit.is_empty() {
-    link.unknown.limit = limit
-  }
-
-  link
+fn to_own_up_to(value: Str, is_unknown: Bool) -> Text? {
+  if is_unknown and not value.is_empty() { value } else { none }
 }
 
 // `query` is what follows the "?".
 pub fn Link.from_query(query: Str) -> Link {
-  claim is_truthful(result)
-
   params = url.parse_query(query)
   Link(value_of(params, "traffic"), value_of(params, "order"), value_of(params, "limit"))
 }
@@ -114,27 +126,46 @@ fn value_of(params: [url.Param], key: Str) -> Text {
 }
 
 pub fn Link.query(self) -> Text {
-  claim if is_truthful(self) { Link.from_query(result) == self }
+  claim Link.from_query(result) == self
+
+  traffic = @unknown.traffic else @scenario.word()
+  order = @unknown.order else order_word(@order)
+  limit = @unknown.limit else limit_word(@limit)
+  prove Link(traffic, order, limit) == self
+  query_of(traffic, order, limit)
+}
+
+fn query_of(traffic: Str, order: Str, limit: Str) -> Text {
+  claim Link.from_query(result) == Link(traffic, order, limit)
 
   var query = ""
-  url.add_param(edit query, "traffic", @unknown.traffic else @scenario.word())
-  order = @unknown.order else order_word(@order)
+  url.add_param(edit query, "traffic", traffic)
   if not order.is_empty() { url.add_param(edit query, "order", order) }
-  limit = @unknown.limit else limit_word(@limit)
   if not limit.is_empty() { url.add_param(edit query, "limit", limit) }
+  prove value_of(url.parse_query(query), "traffic") == traffic
+  prove value_of(url.parse_query(query), "order") == order
+  prove value_of(url.parse_query(query), "limit") == limit
   query
 }
 
 // These two are empty for what a missing part means.
 fn order_word(order: Order) -> Text {
+  claim if order == Order.first_come() { result.is_empty() } else { spells_order(result, order) }
+
   if order == Order.first_come() { "" } else { Text.of(order.ids.map(id => Ascii('1' + id))) }
 }
 
 fn limit_word(limit: Limit) -> Text {
+  claim if limit == 1 { result.is_empty() } else { spells_limit(result, limit) }
+
   if limit == usual_limit { "" } else { "{limit}" }
 }
 
 fn read_order(value: Str) -> Order? {
+  claim every order: Order { (result == order) == spells_order(value, order) }
+  claim never panics
+
+  if value.size != flight_count { return none }
   var ids = List<FlightId>()
   for digit in value.bytes { ids.push(try FlightId.of(Int(digit) - '1')) }
   Order.from_ids(ids)

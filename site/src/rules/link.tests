@@ -33,17 +33,17 @@ test reading {
 test "an order is the digits 1 to 8, once each" {
   expect Link("", "23145678", "").order.ids == [1, 2, 0, 3, 4, 5, 6, 7]
   for value in ["1234", "123456781", "01234567", "12345679", "12345677", " 12345678", "1234567８"] {
-    expect Link("", value, "") == Link { scenario: :morning, unknown: Unknown { order: value } }
+    expect Link("", value, "") == Link.to(:morning, unknown: Unknown { order: value })
   }
 }
 
 test "a limit is one digit, 0 to 7" {
   for limit in 0..8 {
-    expect Link("", "", "{limit}") == Link { scenario: :morning, limit }
+    expect Link("", "", "{limit}") == Link.to(:morning, limit: limit)
   }
 
   for value in ["8", "9", "-1", "+2", "02", "2 ", "2.0", "/", "two"] {
-    expect Link("", "", value) == Link { scenario: :morning, unknown: Unknown { limit: value } }
+    expect Link("", "", value) == Link.to(:morning, unknown: Unknown { limit: value })
   }
 }
 
@@ -51,12 +51,8 @@ test "any traffic, order and limit are reopened by their query" (seed: u32, limi
   var rng = random.new(seed), ids = Order.first_come().ids
   rng.shuffle(edit ids)
   for word in ["morning", "club", "night", "{1 + rng.below(9999)}", airline_word] {
-    link = Link {
-      scenario: Scenario.from_word(word) else panic("no such traffic"),
-      order: order_of(ids),
-      limit,
-    }
-
+    scenario = Scenario.from_word(word) else panic("no such traffic")
+    link = Link.to(scenario, order: order_of(ids), limit: limit)
     expect Link.from_query(link.query()) == link
   }
 }

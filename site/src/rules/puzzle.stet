@@ -21,12 +21,7 @@ pub type Puzzle {
   history: undo.History<Order>,
 }
   // No notice outlasts the part that it's about.
-  claim is_truthful(Link {
-    scenario: @scenario,
-    order: @yours.order,
-    limit: @limit,
-    unknown: @unknown,
-  })
+  claim is_truthful(@unknown, @scenario, @yours.order, @limit)
   claim @traffic == @scenario.traffic()
   claim @first_come == Schedule(@traffic, Order.first_come())
   claim @yours == Schedule(@traffic, @yours.order)
@@ -40,7 +35,6 @@ pub type Puzzle {
   }
 
 pub fn Puzzle.new(link: Link) -> Puzzle {
-  proved require is_truthful(link)
   claim result.link() == link
   claim not result.is_revealed and not result.can_undo()
 
@@ -62,15 +56,13 @@ pub fn Puzzle.new(link: Link) -> Puzzle {
 pub fn Puzzle.link(self) -> Link {
   claim result.scenario == @scenario and result.order == @yours.order and result.limit == @limit
   claim result.unknown == @unknown
-  claim Link.from_query(result.query()) == result
 
-  Link { scenario: @scenario, order: @yours.order, limit: @limit, unknown: @unknown }
+  Link.to(@scenario, order: @yours.order, limit: @limit, unknown: @unknown)
 }
 
 // Shows what the address holds after Back or Forward. On the same traffic, that's one more change,
 // which Undo can take back.
 pub fn Puzzle.follow(edit self, link: Link) {
-  proved require is_truthful(link)
   claim @link() == link
   claim if link == old @link() { identical(self, old self) }
   claim if link.scenario != old @scenario { not @is_revealed and not @can_undo() }
@@ -95,7 +87,7 @@ pub fn Puzzle.choose(edit self, next: Scenario) {
   }
 
   @unknown = Unknown {}
-  if next != @scenario { self = Puzzle(Link { scenario: next, limit: @limit }) }
+  if next != @scenario { self = Puzzle(Link.to(next, limit: @limit)) }
 }
 
 pub fn Puzzle.set_limit(edit self, limit: Limit) {

@@ -11,7 +11,7 @@ type Step =
   | choose(Bool)
 
 test "Undo goes back through the orders that were tried on this traffic" (steps: List<Step>) {
-  var puzzle = Puzzle(Link { scenario: :morning }), tried: List<Order> = [Order.first_come()]
+  var puzzle = Puzzle(Link.to(:morning)), tried: List<Order> = [Order.first_come()]
   for step in steps {
     var next = tried[tried.size - 1]
     match step {

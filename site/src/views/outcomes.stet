@@ -31,7 +31,8 @@ pub view Outcomes(schedule: Schedule) {
         </span>
         "shift" => "{words.shift(landing.shift)}"
         "time" => <span>
-          <span class="was same">"{clock(landing.time - landing.change)} → "</span>{clock(landing.time)}
+          <span class="was same">"{clock(landing.time - landing.change)} → "</span>
+          {clock(landing.time)}
         </span>
         else => <Change seconds={landing.change} largest={@largest}/>
       }

@@ -12,8 +12,8 @@ type Outcome = nothing_yet | copied | refused(address: Text)
 pub view Sharing(order: Order) {
   var outcome = Outcome.nothing_yet
 
-  live exercise = Link { scenario: lesson.scenario, limit: lesson.limit }
-  live answer = Link { ..@exercise, order }
+  live exercise = Link.to(lesson.scenario, limit: lesson.limit)
+  live answer = Link.to(lesson.scenario, order: order, limit: lesson.limit)
 
   // What was copied is out of date once the page shows something else.
   task forget_the_last_copy {
