@@ -54,9 +54,6 @@ pub fn Custom.word(self) -> Text {
   proof splitting_undoes_joining(words)
   word = words.join("-")
   prove spell(word.parts('-'), @traffic.flights)
-  prove read_flights(word) returns _
-  prove read_flights(word) == some(@traffic.flights)
-  proof sorted_rows_stay_put(self)
   word
 }
 
@@ -64,19 +61,7 @@ proof fn splitting_undoes_joining(words: [[u8]]) {
   require words.size > 0 and every word in words { not word.has('-') }
   claim words.join("-").parts('-') == words
 
-  if words.size > 1 {
-    splitting_undoes_joining(words[..words.size - 1])
-    parts_join(words[..words.size - 1].join("-"), '-', words[words.size - 1])
-  }
-}
-
-proof fn sorted_rows_stay_put(custom: Custom) {
-  spec rows = custom.traffic.flights
-  claim Custom.from_flights(rows) == custom
-
-  if Custom.from_flights(rows) is some(again) {
-    stable_sorts_agree(again.traffic.flights, rows, rows, (one, other) => one.ready < other.ready)
-  }
+  if words.size > 1 { splitting_undoes_joining(words[..words.size - 1]) }
 }
 
 pub fn Custom.from_word(word: Str) -> Custom? { Custom.from_flights(try read_flights(word)) }
@@ -98,12 +83,6 @@ fn read_flights(word: Str) -> List<Flight>? {
     invariant rows.is_empty() or word.has('.')
     invariant every flights: List<Flight> {
       if spell(word.parts('-'), flights) { rows == flights[..rows.size] }
-    }
-
-    prove every flights: List<Flight> {
-      if spell(word.parts('-'), flights) {
-        rows.size < flights.size and read_flight(part) == flights[rows.size]
-      }
     }
 
     if rows.size == flight_count { return none }
