@@ -101,8 +101,9 @@ await withTab(process.env.SITE, async tab => {
         const seen = [];
         for (const isForced of [false, true]) {
           await tab.setColors(scheme, isForced);
-          await tab.visit(address, width);
+          await tab.visit(address, width, 10_000);
           await tab.click("#challenge .primary");
+          await tab.click("#edit-traffic");
           seen.push(await detailOf(tab));
         }
 

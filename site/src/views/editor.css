@@ -22,3 +22,8 @@
   .fields > input { padding-inline: 0.3rem }
   .fields > select { padding-inline: 0.3rem 1.7rem }
 }
+
+/* Here the browser draws its own arrow, on top of the look's. */
+@media (forced-colors: active) {
+  .fields > select { background-image: none }
+}
