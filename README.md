@@ -36,7 +36,7 @@ Keys are read in any capitals, the first of a repeated key counts, and other key
 
 ## What's proved
 
-These hold for any eight flights and any limit. Every landing time on the page comes from a `Schedule`, which can't be built unless it keeps the first three.
+These hold for any eight flights, custom traffic included, and any limit. Every landing time on the page comes from a `Schedule`, which can't be built unless it keeps the first three.
 
 - Every aircraft lands exactly once.
 - None lands before it could arrive.
@@ -60,9 +60,17 @@ Whatever the reader does:
 
 - The best order is the one for the traffic and the limit now chosen, and the other two schedules are for that traffic too.
 - New traffic resets the order, empties Undo, hides the answer and keeps the limit. A change to the order, the limit or whether the answer shows leaves the other two alone.
-- A link's value gives the traffic that it names, in any capitals, with no notice. Any other value gives the morning rush, and is marked for a notice unless it's empty. Taking the value from the address and showing the notice are only tested.
 - A new deal never has the number of the one that it replaces.
 - For your order, or any that a held card could give, the verdict is "Promise broken" exactly when somebody has moved further than the limit, and it lists exactly those aircraft. It's "As fast as it gets" exactly when the limit is kept and no schedule within it finishes sooner.
+
+Custom traffic and links:
+
+- Eight flights are accepted exactly when their names and ready times keep the rules above. They're then the same flights, by ready time, with a tie going to the higher row.
+- The form is refused exactly when some field has a problem to show. Turning what's typed into flights, such as 2:07 into 127 seconds, is only tested.
+- The query that's written for the page reads back as exactly its traffic, order, limit and bad values. Putting it in the address after each change is only tested.
+- A value that names traffic, an order or a limit opens it with no notice, whatever the other two parts are. Any other value gives that part's default, and is marked for a notice unless it's empty. Which spellings of custom flights are read, besides the page's own, is only tested, and so is matching keys in other capitals.
+- A value is marked for a notice only while it can't be used and its part is the default. Setting the order or the limit clears just that part's mark, and choosing traffic clears them all.
+- Following an address gives exactly what it holds, and changes nothing if the page already shows that.
 
 **Where the proofs stop.** They cover the values that site/src/rules/ works out. Passing a click to those rules, and turning their answers into words and drawings, is only tested. That includes the words for each verdict.
 
@@ -72,7 +80,10 @@ The search is proved to end. It can't panic unless it runs out of stack, and nor
 
 - The numbers in the wake table.
 - That a link opens the flights that it always has. Tests spell out the three named kinds of traffic and three deals, and hold a hash of all 9,999 deals.
-- That the page shows the traffic in its address, or the notice, even after Back or Forward.
+- That the page shows what its address holds, with the notices, even after Back or Forward, and that a change moves neither the scroll nor the focus.
+- The form's words and focus, and that flights which are already shown only close it.
+- The copied links. test/links.mjs drives Chromium itself to refuse the clipboard, serve the site from a folder, and change the address 300 times in a burst.
+- That the widest names and the longest times can be read in every figure, from 320 to 1200 pixels wide. It's proved that a timeline's names are given the room that they ask for, but only tested that this is enough.
 - How many orders a limit allows, and that nobody is moved when moving gains nothing at all.
 - Which order Undo goes back to. It's compared with a plain list, on generated steps. It keeps the last 1,000 orders.
 - What the page draws and does, including that a held row or card shows what a drop gives, and changes nothing until then. Page tests read back its figures, lists and colors, measure its drawings against their axes, check that no timeline's labels overlap, and try dragging, Undo, interrupted gestures and small screens.
@@ -86,15 +97,21 @@ The search is also compared with a slow model that tries every order.
 - **Fairness** is measured by the worst setback, which is the most that any one aircraft lands later than under first come, first served.
 - **Lost to wake** is time when the runway is clear, a minute after a landing, and the next aircraft is ready but held. Time before it's ready is **idle**, which includes any before the first landing.
 - The limit binds the revealed order. The reader may break it, and is told who has moved too far.
-- The notice for a mistyped link stays at the top of the window, since a link may open at a figure, as in `?traffic=77.#race`. The 30 characters that it quotes are Unicode code points.
+- The notices for a mistyped link stay at the top of the window, since a link may open at a figure, as in `?traffic=77.#race`. The 30 characters that they quote are Unicode code points.
+- The first of a repeated key counts whatever its capitals, so `?Traffic=night&traffic=club` opens Quiet night. While only `traffic` was read, it opened Flying club. Only a link that repeats the key in other capitals can open other flights than it did.
+- A change writes just the three parts, so it drops other keys and a `#figure`. Opening a link doesn't rewrite it.
+- Back or Forward to another order or limit of the same traffic, within one load of the page, keeps Undo and the answer.
+- In a link, custom flights may have spaces around names and seconds, and leading zeros, as in the form.
+- Of two names that match, the form marks the lower. Once it's been refused, its marks follow the typing.
+- "Copied", or the link to copy by hand, goes when the traffic, the order or the limit changes.
 - In high contrast, the opening and the figures keep their own colors, words and buttons included. The essay between them takes the reader's.
 
 ## The code
 
-- site/src/rules/ has the rules and their claims, with no state or views. Start at schedule.stet, search.stet and puzzle.stet.
+- site/src/rules/ has the rules and their claims, with no state or views. Start at schedule.stet, search.stet, puzzle.stet and link.stet.
 - site/src/lesson.stet keeps the reader's `Puzzle` in step with the address, and site/src/app.stet has the essay.
 - site/src/views/ has the figures, with their styles and page tests beside them.
-- test/ has the script that tries high contrast.
+- test/ has the scripts that try high contrast and links.
 - proofs/found/ is written by `stet prove`, to save it a long search.
 
-It uses Stet's look and icons, extra/sortable for both lists that can be dragged, extra/data_table for both tables, and extra/undo. It leaves out widgets/tabs for the limit, which sets several figures and not one panel. It leaves out tooltips and toasts too, since a class that's watching a projector needs the numbers, verdicts and notice to stay in view.
+It uses Stet's look and icons, extra/sortable for both lists that can be dragged, extra/data_table for both tables, and extra/undo. It leaves out widgets/tabs for the limit, which sets several figures and not one panel. It leaves out tooltips and toasts too, since a class that's watching a projector needs the numbers, verdicts and notices to stay in view. The traffic form isn't in widgets/dialog, so that the timeline and other traffic stay in reach, and isn't extra/data_table's grid, which checks one edit at a time and can't leave several wrong fields as they were typed.
