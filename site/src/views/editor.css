@@ -23,7 +23,7 @@
   .fields > select { padding-inline: 0.3rem 1.7rem }
 }
 
-/* Here the browser draws its own arrow, on top of the look's. */
+/* Here the look switches to the browser's own arrow, but a figure keeps the look's too. */
 @media (forced-colors: active) {
-  .fields > select { background-image: none }
+  .fields > select { appearance: none }
 }
