@@ -1,7 +1,7 @@
 .name-tags { display: grid; grid-template: "lines" "names" / minmax(0, 1fr); align-items: start }
 .above { grid-template-areas: "names" "lines"; align-items: end }
 
-svg { grid-area: lines; width: 100%; height: 1.1rem; overflow: visible }
+svg { grid-area: lines; width: 100%; overflow: visible }
 .above svg { scale: 1 -1 }
 
 path {
@@ -25,6 +25,5 @@ small {
 .gone { visibility: hidden }
 
 @media (max-width: 58rem) {
-  svg { height: 1.6rem }
   small { padding-inline: 0.15rem; line-height: 1; writing-mode: vertical-rl }
 }

@@ -23,7 +23,13 @@ pub view NameTags(schedule: Schedule, scale: Scale, start: Int = 0, are_above: B
       is_gone = landing.place < @gone
       middle = if is_gone { 0.0 } else { F64(@middles[landing.place - @gone]) / 10.0 }
 
-      <svg class.gone={is_gone} viewBox="0 0 100 10" preserveAspectRatio="none">
+      // On a longer scale the lines lean further, and need more height to be told apart.
+      <svg
+        class.gone={is_gone}
+        style.height="{max(18, scale.end / 40)}px"
+        viewBox="0 0 100 10"
+        preserveAspectRatio="none"
+      >
         <path d="M{scale.percent(landing.time - start)} 0v1L{middle} 9v1"/>
       </svg>
       <small class.gone={is_gone} style.left="{middle}%">{landing.flight.name}</small>
