@@ -12,11 +12,19 @@ It's a page with no server, written in Stet. Stet's pages are experimental, and 
 ## Using it
 
 1. Pick a pair from the wake table, and swap them.
-2. Drag the eight rows of the timeline with a mouse, a finger, or Space and the arrow keys. The times and totals change as you drag.
+2. Drag the eight rows of the timeline with a mouse, a finger, or Space and the arrow keys. The times and totals change as you drag. Press a row's "+0:30" to let that aircraft run late.
 3. Limit how many places anyone may move, try to find the best order, and then reveal it to see who gains and who waits. While you hold a card, the cards and the verdict show what dropping it would give.
 4. Race the orders side by side, and compare what each limit saves with what it costs.
 5. Try other traffic, or write your own with "Edit this traffic". New traffic resets your order and Undo, hides the answer and keeps the limit.
 6. Hand in your order with "Copy my answer", or set the traffic and the limit for a class with "Copy the exercise".
+
+### Running late
+
+A delay makes one aircraft ready 30 seconds later. If two are then ready together, the one that came first still does. The same aircraft land in the same sequence, the limit stays, and the answer stays shown or hidden. The title becomes "Custom traffic", and everything is worked out for the new ready times, first come, first served included. A delay clears a link's notices and discards an open form.
+
+Undo takes back delays and moves alike, latest first, and brings back the traffic with its title. "Start over" resets only the order.
+
+**No delay goes past 20:00,** since a link can't hold a later time, and the address has to reopen what's on the page. Once an aircraft is ready after 19:30, its button is dimmed and changes nothing, and a line under the timeline says why.
 
 ### Writing traffic
 
