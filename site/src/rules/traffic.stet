@@ -17,6 +17,11 @@ pub data Traffic { flights: List<Flight> }
   where flights.size == flight_count
     and every i in 1..flights.size { flights[i - 1].ready <= flights[i].ready }
 
+// A delay can change a flight's id, but not its name.
+pub fn Traffic.id_of(self, name: Str) -> FlightId? {
+  try @flights.find_where(flight => flight.name == name)
+}
+
 // A Schedule's claims are written in terms of these two, so a slip here would change the rules
 // along with the code. Their own claims hold them still.
 pub fn Traffic.ready(self, id: FlightId) -> Int {
