@@ -1,11 +1,15 @@
 // What the reader has chosen so far, and the schedules that follow from it.
 import extra/undo
+import ./delay { can_delay, delayed }
 import ./link { Link, Unknown, is_truthful }
 import ./order { Limit, Order }
 import ./scenario { Scenario }
 import ./schedule { Schedule }
 import ./search { best_schedule }
-import ./traffic { Traffic }
+import ./traffic { FlightId, Traffic }
+
+// What Undo brings back. An order's ids only mean something beside their traffic.
+data Attempt { scenario: Scenario, order: Order }
 
 // The page keeps one of these, so no handler can leave it showing a schedule that's for other
 // traffic, or an answer that's for another limit.
@@ -18,7 +22,7 @@ pub type Puzzle {
   pub readonly first_come: Schedule,
   pub readonly yours: Schedule,
   pub readonly best: Schedule,
-  history: undo.History<Order>,
+  history: undo.History<Attempt>,
 }
   // No notice outlasts the part that it's about.
   claim is_truthful(@unknown, @scenario, @yours.order, @limit)
@@ -48,7 +52,7 @@ pub fn Puzzle.new(link: Link) -> Puzzle {
     first_come: Schedule(traffic, Order.first_come()),
     yours: Schedule(traffic, link.order),
     best: best_schedule(traffic, link.limit),
-    history: undo.History<Order>.new(),
+    history: undo.History<Attempt>.new(),
   }
 }
 
@@ -113,18 +117,47 @@ pub fn Puzzle.set_order(edit self, next: Order) {
 
   @unknown.order = none
   if next == @yours.order { return }
-  @history.record(@yours.order)
+  @history.record(@attempt())
   @yours = Schedule(@traffic, next)
+}
+
+// Unlike new traffic, a delay keeps the reader's work, and Undo can take it back.
+pub fn Puzzle.delay(edit self, late: FlightId) {
+  if not can_delay(@traffic.flights[late]) { return }
+  (custom, order) = delayed(@traffic, @yours.order, late)
+  @history.record(@attempt())
+  @unknown = Unknown {}
+  @show(Attempt { scenario: :custom(custom), order })
 }
 
 pub fn Puzzle.can_undo(self) -> Bool { @history.can_undo() }
 
 pub fn Puzzle.take_back(edit self) {
-  claim identical(self, Puzzle { ..old self, yours: @yours, history: @history, unknown: @unknown })
-  claim @unknown == Unknown { ..old @unknown, order: none }
+  claim @limit == old @limit and @is_revealed == old @is_revealed
+  claim if @scenario == old @scenario {
+    identical(self, Puzzle { ..old self, yours: @yours, history: @history, unknown: @unknown })
+      and @unknown == Unknown { ..old @unknown, order: none }
+  } else {
+    @unknown == Unknown { limit: old @unknown.limit }
+  }
+
+  var attempt = @attempt()
+  @history.undo(edit attempt)
+  @show(attempt)
+}
+
+fn Puzzle.attempt(self) -> Attempt { Attempt { scenario: @scenario, order: @yours.order } }
+
+// Only searches for the best order again if the traffic has changed.
+fn Puzzle.show(edit self, attempt: Attempt) {
+  if attempt.scenario != @scenario {
+    @unknown.traffic = none
+    @scenario = attempt.scenario
+    @traffic = attempt.scenario.traffic()
+    @first_come = Schedule(@traffic, Order.first_come())
+    @best = best_schedule(@traffic, @limit)
+  }
 
   @unknown.order = none
-  var order = @yours.order
-  @history.undo(edit order)
-  @yours = Schedule(@traffic, order)
+  @yours = Schedule(@traffic, attempt.order)
 }

@@ -1,8 +1,9 @@
-import ./traffic { FlightId, Place }
+import ./traffic { Flight, Place }
 
 // With only two kinds of traffic, a step often chooses the one that's already there.
 type Step =
   | move(FlightId, Place)
+  | delay(FlightId)
   | start_over
   | copy_best
   | take_back
@@ -10,22 +11,67 @@ type Step =
   | toggle
   | choose(Bool)
 
-test "Undo goes back through the orders that were tried on this traffic" (steps: List<Step>) {
-  var puzzle = Puzzle(Link.to(:morning)), tried: List<Order> = [Order.first_come()]
+// This has ties, and flights that can take one more delay, or none.
+const near_the_end = "A.S.1110-B.L.1110-C.H.1140-D.L.1140-E.M.1169-F.L.1170-G.H.1171-H.L.1200"
+
+// A plain model of the page, which knows the aircraft by their names and has no ids.
+data Seen { title: Text, arrivals: List<Flight>, sequence: List<Text> }
+
+fn fresh(scenario: Scenario) -> Seen {
+  arrivals = scenario.traffic().flights
+  Seen { title: scenario.title(), arrivals, sequence: arrivals.map(flight => flight.name) }
+}
+
+fn Seen.reordered(self, order: Order) -> Seen {
+  Seen { ..self, sequence: order.ids.map(id => @arrivals[id].name) }
+}
+
+// The late aircraft lets past those that are now ready before it.
+fn Seen.delayed(self, late: FlightId) -> Seen {
+  if @arrivals[late].ready + 30 > 1200 { return self }
+  var arrivals = @arrivals
+  arrivals[late].ready += 30
+  for at in late..7 {
+    if arrivals[at + 1].ready < arrivals[at].ready { arrivals.swap(at, at + 1) }
+  }
+
+  Seen { title: "Custom traffic", arrivals, sequence: @sequence }
+}
+
+fn seen_in(puzzle: Puzzle) -> Seen {
+  arrivals = puzzle.traffic.flights
+  Seen {
+    title: puzzle.scenario.title(),
+    arrivals,
+    sequence: puzzle.yours.order.ids.map(id => arrivals[id].name),
+  }
+}
+
+test "Undo goes back through the moves and delays since the traffic was chosen" (
+  steps: List<Step>,
+) {
+  other = Scenario.from_word(each("club", near_the_end)) else panic("no such traffic")
+  var puzzle = Puzzle(Link.to(:morning)), tried: List<Seen> = [fresh(:morning)]
   for step in steps {
     var next = tried[tried.size - 1]
     match step {
       :move(id, place) => {
-        next = next.moved(id, place)
-        puzzle.set_order(next)
+        order = puzzle.yours.order.moved(id, place)
+        next = next.reordered(order)
+        puzzle.set_order(order)
+      }
+      :delay(id) => {
+        next = next.delayed(id)
+        puzzle.delay(id)
       }
       :start_over => {
-        next = Order.first_come()
-        puzzle.set_order(next)
+        next = next.reordered(Order.first_come())
+        puzzle.set_order(Order.first_come())
       }
       :copy_best => {
-        next = puzzle.best.order
-        puzzle.set_order(next)
+        order = puzzle.best.order
+        next = next.reordered(order)
+        puzzle.set_order(order)
       }
       :take_back => {
         if tried.size > 1 { _ = tried.pop() }
@@ -34,10 +80,10 @@ test "Undo goes back through the orders that were tried on this traffic" (steps:
       }
       :limit(limit) => puzzle.set_limit(limit)
       :toggle => puzzle.toggle_answer()
-      :choose(is_club) => {
-        chosen = if is_club { Scenario.club } else { Scenario.morning }
+      :choose(is_other) => {
+        chosen = if is_other { other } else { Scenario.morning }
         if chosen != puzzle.scenario {
-          next = Order.first_come()
+          next = fresh(chosen)
           tried = [next]
         }
 
@@ -46,6 +92,7 @@ test "Undo goes back through the orders that were tried on this traffic" (steps:
     }
 
     if next != tried.last() { tried.push(next) }
-    expect puzzle.yours.order == next and puzzle.can_undo() == (tried.size > 1)
+    expect seen_in(puzzle) == next and puzzle.can_undo() == (tried.size > 1)
+    expect Link.from_query(puzzle.link().query()) == puzzle.link()
   }
 }
