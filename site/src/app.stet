@@ -61,6 +61,9 @@ view OrderSection() {
       "On a touch screen, rest a finger on a row to lift it. With a keyboard, go to a row’s handle, press Space, use the arrow keys, and press Space again."
     </p>
     <p>
+      "Once you have an order that you like, press “+0:30” to make somebody late, and see whether your order survives."
+    </p>
+    <p>
       "The runway is "
       <em>"idle"</em>
       " when it’s empty because the next aircraft in your order isn’t here yet. The last landing is always at 7:00, a minute for each earlier landing, plus the time lost to wake and the idle time."

@@ -38,10 +38,16 @@ fn rewrite_address() {
   router.replace(safe_href("?{@current.link().query()}") else panic("a query is a safe link"))
 }
 
+// Rows and cards are known by their aircraft's names, which last through a delay. Keyed by id, the
+// row that has the focus could turn into another aircraft's.
+pub fn name_of(id: FlightId) -> Text { @traffic.flights[id].name }
+
+fn id_of(name: Str) -> FlightId { @traffic.id_of(name) else panic("every row is a flight") }
+
 // The reader's schedule, as it would be if the row or card that's held were dropped.
-pub fn preview(planned: Move<FlightId>?) -> Schedule {
+pub fn preview(planned: Move<Text>?) -> Schedule {
   held = planned else return @yours
-  Schedule(@traffic, @order.moved(held.id, held.to.index))
+  Schedule(@traffic, @order.moved(id_of(held.id), held.to.index))
 }
 
 pub fn verdict(tried: Order) -> Verdict { verdict_on(@current, tried) }
@@ -51,7 +57,12 @@ pub fn set_order(next: Order) {
   rewrite_address()
 }
 
-pub fn move(id: FlightId, place: Place) { set_order(@order.moved(id, place)) }
+pub fn move(name: Str, place: Place) { set_order(@order.moved(id_of(name), place)) }
+
+pub fn delay(name: Str) {
+  @current.delay(id_of(name))
+  rewrite_address()
+}
 
 pub fn take_back() {
   @current.take_back()

@@ -3,13 +3,14 @@
 /* The axis, the strips and the runway share these columns, so that their times line up. */
 #board :global(.board-row) {
   display: grid;
-  grid-template: "who ready time when" / 6.75rem 2.5rem minmax(0, 1fr) 5.25rem;
+  grid-template: "who ready delay time when" / 6.75rem 2.5rem 3rem minmax(0, 1fr) 5.25rem;
   align-items: center;
   gap: 0 0.5rem;
 }
 
 #board :global(.board-row > :first-child) { grid-area: who }
 #board :global(.board-row > .ready) { grid-area: ready; text-align: end }
+#board :global(.board-row > .delay) { grid-area: delay }
 #board :global(.board-row > :is(.lane, .axis, .runway-bar)) { grid-area: time; margin-inline: 1rem 1.5rem }
 #board :global(.board-row > .when) { grid-area: when; text-align: end }
 
@@ -31,8 +32,8 @@
 /* A long name would leave no room for the lane, so that gets a line of its own. */
 @media (max-width: 44rem) {
   #board { --handle: 1.6rem; --edge: 0.4rem }
-  #board :global(.board-row) { grid-template: "who who when" "ready time time" / 2.1rem minmax(0, 1fr) auto; font-size: 0.8rem }
+  #board :global(.board-row) { grid-template: "who who who when" "ready delay time time" / 2.1rem 2.4rem minmax(0, 1fr) auto; column-gap: 0.25rem; font-size: 0.8rem }
   #board :global(.board-row > .ready) { text-align: start }
-  #board :global(.board-row > :is(.lane, .axis, .runway-bar)) { margin-left: 0.6rem }
+  #board :global(.board-row > :is(.lane, .axis, .runway-bar)) { margin-left: 0.8rem }
   #board :global(.board-row small) { font-size: 0.7rem }
 }

@@ -12,8 +12,8 @@ import ./timeline { Axis, RunwayBar, RunwayKey, scale_for }
 pub view Board() {
   live rows = sortable.board(
     [lesson.order.ids],
-    id => id,
-    id => lesson.traffic.flights[id].name,
+    id => lesson.name_of(id),
+    id => lesson.name_of(id),
     on.move: lesson.move(value.id, value.to.index),
   )
 
@@ -36,7 +36,12 @@ pub view Board() {
       <sortable.Column board={@rows} index={0} label="Landing order" class="strips">
         view row(id) {
           place = @shown.order.place_of(id)
-          <Strip landing={@landed[place]} gap={gap_behind(@shown, place)} scale={@scale}/>
+          <Strip
+            landing={@landed[place]}
+            gap={gap_behind(@shown, place)}
+            scale={@scale}
+            on.delay={lesson.delay(@landed[place].flight.name)}
+          />
         }
       </sortable.Column>
       <div class="board-row ruler">

@@ -14,8 +14,8 @@ import ./sharing { Sharing }
 pub view Challenge() {
   live cards = sortable.board(
     [lesson.order.ids],
-    id => id,
-    id => lesson.traffic.flights[id].name,
+    id => lesson.name_of(id),
+    id => lesson.name_of(id),
     flow: :across,
     on.move: lesson.move(value.id, value.to.index),
   )

@@ -14,6 +14,8 @@ pub fn figures(tab: BrowserTab, figure: Str = "#board") -> Text {
 
 pub fn board_button(text: Str) -> Text { css("#board button", text: text) }
 
+pub fn delay_button(name: Str) -> Text { "Delay {name} by 0:30" }
+
 // Places are counted from 1 here, as they are on the page.
 pub fn move_by_keys(tab: BrowserTab, from: Int, to: Int) {
   tab.press_in(css("#board li:nth-child({from}) .sortable-handle"), "space")

@@ -5,6 +5,18 @@
 .when { justify-items: end }
 .ready { color: var(--night-muted) }
 
+.delay {
+  min-width: 0;
+  min-height: 0;
+  height: 1.75rem;
+  padding: 0;
+  background: var(--night-line);
+  font-size: 0.8rem;
+  touch-action: manipulation;
+}
+
+.delay:hover:not([aria-disabled="true"]) { background: #3b5480 }
+
 .lane { position: relative; height: 2.6rem }
 
 .lane > span {
@@ -51,5 +63,6 @@
 @media (max-width: 44rem) {
   .who, .when { display: flex; align-items: baseline; gap: 0.35rem; padding-top: 0.3rem }
   .lane { --plane-size: 1.7rem; height: 1.8rem }
+  .delay { height: 1.5rem; font-size: 0.7rem }
   .gap small { margin-left: 0.1rem }
 }

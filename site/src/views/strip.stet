@@ -1,3 +1,4 @@
+import ../rules/delay { can_delay, delay_seconds }
 import ../rules/landing { Landing, direction }
 import ../rules/wake { shortest_gap }
 import ../words { clock, difference }
@@ -5,7 +6,7 @@ import ./plane { Plane }
 import ./timeline { Scale }
 
 // One flight's row: when it could have landed, when it does, and the gap that it leaves behind it.
-pub view Strip(landing: Landing, gap: Int, scale: Scale) {
+pub view Strip(landing: Landing, gap: Int, scale: Scale, on.delay) {
   flight = landing.flight
   touchdown = scale.percent(landing.time)
 
@@ -16,6 +17,15 @@ pub view Strip(landing: Landing, gap: Int, scale: Scale) {
     </div>
     // The lane says this to a screen reader.
     <span class="ready" aria-hidden="true">{clock(flight.ready)}</span>
+    // With `disabled`, the press that reaches the latest time would lose the focus.
+    <button
+      class="delay"
+      aria-label="Delay {flight.name} by {clock(delay_seconds)}"
+      aria-disabled={not can_delay(flight)}
+      on.click={on.delay()}
+    >
+      "+{clock(delay_seconds)}"
+    </button>
     // Each row starts to slide a little after the one above, so a delay is seen passing down.
     <div
       class="lane"
