@@ -20,6 +20,9 @@
 #board :global(.strips) { gap: 3px }
 #board :global(.sortable-row) { gap: 0; padding: 0 var(--edge) 0 0 }
 
+/* While a row is lifted, the list takes any click as its new place, so no button is offered. */
+#board :global(.strips:has(.lifted) .delay) { visibility: hidden }
+
 #board :global(.sortable-handle) {
   flex: none;
   box-sizing: border-box;

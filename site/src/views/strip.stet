@@ -17,11 +17,13 @@ pub view Strip(landing: Landing, gap: Int, scale: Scale, on.delay) {
     </div>
     // The lane says this to a screen reader.
     <span class="ready" aria-hidden="true">{clock(flight.ready)}</span>
-    // With `disabled`, the press that reaches the latest time would lose the focus.
+    // With `disabled`, the press that reaches the latest time would lose the focus. The row mustn't
+    // hear a press, or a drag or a resting finger would lift it.
     <button
       class="delay"
       aria-label="Delay {flight.name} by {clock(delay_seconds)}"
       aria-disabled={not can_delay(flight)}
+      on.pointerdown={event.stop_propagation()}
       on.click={on.delay()}
     >
       "+{clock(delay_seconds)}"

@@ -115,3 +115,88 @@ test "an aircraft that loses its turn keeps its row, its place and the focus" {
 test "the essay invites a delay" {
   expect open_tab("/").has_text(css("#board ~ p"), "see whether your order survives")
 }
+
+fn open_on_a_phone() -> BrowserTab {
+  tab = open_blank_tab()
+  tab.add_touch_screen()
+  tab.set_reduced_motion(true)
+  tab.visit("/")
+  tab.resize(390, 3200)
+  tab
+}
+
+test "a tap delays, and a resting finger lifts the row from anywhere but the button" {
+  set_time_limit(120s)
+  tab = open_on_a_phone()
+  tab.tap(delay_button("Gull"))
+  expect ready_times(tab) == "0:00 0:10 0:30 1:20 1:40 2:30 2:50 3:20" and names(tab) == first_come
+  expect tab.is_focused(delay_button("Gull"))
+  for part in [".delay", ".ready", ".who", ".lane", ".when"] {
+    tab.finger_down(css("#board li:nth-child(6) {part}"), 12.0, 10.0)
+    wait(600ms)
+    expect (part, tab.count(css(".lifted"))) == (part, if part == ".delay" { 0 } else { 1 })
+    tab.cancel_touch()
+    wait(400ms)
+  }
+}
+
+test "a mouse that drags from the button lifts nothing, and a double click delays twice" {
+  tab = open_tab("/")
+  tab.resize(1280, 2600)
+  tab.hover(delay_button("Condor"))
+  tab.pointer_down()
+  tab.point_at(css(".strips"), 300.0, 120.0)
+  wait(1s)
+  expect tab.count(css(".lifted")) == 0
+  tab.pointer_up()
+  expect names(tab) == first_come and title(tab) == "Morning rush"
+  tab.double_click(delay_button("Condor"))
+  expect names(tab) == first_come and ready_times(tab).starts_with("1:00 0:10 0:30")
+}
+
+test "while a row is lifted there's no button to press, and Tab puts the row back" {
+  tab = open_tab("/")
+  tab.press_in(css("#board li:first-child .sortable-handle"), "space")
+  tab.press("down")
+  expect not tab.is_visible(css(".delay"))
+  tab.press("tab")
+  expect tab.is_visible(css(".delay"))
+  tab.click(delay_button("Pipit"))
+  expect names(tab) == first_come and ready_times(tab) == "0:00 0:10 0:30 1:20 2:10 2:00 2:50 3:20"
+}
+
+test "a card that's left lifted isn't moved by a delay" {
+  tab = open_tab("/")
+  tab.resize(1280, 4000)
+  tab.press_in(css("#challenge li:first-child .sortable-handle"), "space")
+  tab.press("right")
+  tab.click(delay_button("Pipit"))
+  expect names(tab) == first_come and ready_times(tab) == "0:00 0:10 0:30 1:20 2:10 2:00 2:50 3:20"
+  expect tab.count(css(".lifted")) == 0
+}
+
+test "taking back a delay during a drag leaves the same aircraft in hand" {
+  tab = open_tab("/")
+  tab.resize(1280, 2600)
+  tab.click(delay_button("Condor"))
+  tab.point_at(css(".strips"), 300.0, 20.0)
+  tab.pointer_down()
+  tab.point_at(css(".strips"), 300.0, 120.0)
+  wait(1s)
+  tab.fire_event(board_button("Undo"), "click")
+  tab.pointer_up()
+  expect tab.address() == "/?traffic=morning&order=23145678"
+}
+
+test "the button stays under the pointer as the form and the notices go" {
+  tab = open_blank_tab()
+  tab.resize(each(390, 1200), 800)
+  tab.set_reduced_motion(true)
+  tab.visit("/?traffic=77.&limit=9")
+  tab.click("Edit this traffic")
+  tab.hover(delay_button("Stork"))
+  before = tab.bounding_box(delay_button("Stork"))
+  tab.click(delay_button("Stork"))
+  wait(1s)
+  expect (tab.bounding_box(delay_button("Stork")).y - before.y).abs() < 2.0
+}
