@@ -16,6 +16,7 @@
 
 .ruler { padding: 0.4rem var(--edge) 0.4rem var(--handle) }
 .ruler > small { color: var(--night-muted) }
+.delay-limit { font-size: 0.85rem }
 
 #board :global(.strips) { gap: 3px }
 #board :global(.sortable-row) { gap: 0; padding: 0 var(--edge) 0 0 }

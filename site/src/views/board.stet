@@ -1,9 +1,12 @@
 // The reader's timeline, with a row for each flight that can be dragged to another place.
 import extra/sortable
 import ../lesson
+import ../rules/custom { latest_ready }
+import ../rules/delay { can_delay }
 import ../rules/landing { landings }
 import ../rules/order { Order }
 import ../rules/runway { gap_behind }
+import ../words { clock, name_list }
 import ./editor { Editor }
 import ./score { Score }
 import ./strip { Strip, StripKey }
@@ -47,6 +50,7 @@ pub view Board() {
       <div class="board-row ruler">
         <b>"Runway"</b><RunwayBar schedule={@shown} scale={@scale}/>
       </div>
+      <DelayLimit/>
     </div>
     <figcaption class="keys"><StripKey/><RunwayKey/></figcaption>
   </figure>
@@ -55,6 +59,17 @@ pub view Board() {
 pub fn go_to_board() {
   Window.focus("board")
   Window.scroll_to("board")
+}
+
+// Says why a row's button has stopped working.
+view DelayLimit() {
+  live stuck = lesson.traffic.flights.filter(flight => not can_delay(flight))
+
+  <p class="delay-limit muted" role="status">
+    if not @stuck.is_empty() {
+      "{name_list(@stuck.map(flight => flight.name))} can’t be delayed any more, since the latest ready time is {clock(latest_ready)}."
+    }
+  </p>
 }
 
 view Toolbar() {

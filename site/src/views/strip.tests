@@ -112,6 +112,27 @@ test "an aircraft that loses its turn keeps its row, its place and the focus" {
   expect names(tab).starts_with("Wren Finch Condor") and tab.is_disabled(board_button("Start over"))
 }
 
+fn delay_limit(tab: BrowserTab) -> Text { tab.texts(css(".delay-limit")).join("") }
+
+test "a delay that would pass 20:00 changes nothing, and the page says why" {
+  early = "A.L.0-B.L.0-C.L.0-D.L.0-E.L.0-F.L.0"
+  tab = open_tab("/?traffic={early}-G.L.1141-H.L.1170")
+  expect delay_limit(tab) == "" and tab.attribute(delay_button("H"), "aria-disabled") == "false"
+  for name in ["G", "H"] {
+    tab.press_in(delay_button(name), "enter")
+    tab.press("enter")
+    expect tab.is_focused(delay_button(name))
+    expect tab.attribute(delay_button(name), "aria-disabled") == "true"
+  }
+
+  expect ready_times(tab).ends_with(" 19:31 20:00")
+  expect tab.address() == "/?traffic={early}-G.L.1171-H.L.1200"
+  expect delay_limit(tab)
+    == "G and H can’t be delayed any more, since the latest ready time is 20:00."
+  for _ in 0..2 { tab.click(board_button("Undo")) }
+  expect delay_limit(tab) == "" and tab.is_disabled(board_button("Undo"))
+}
+
 test "the essay invites a delay" {
   expect open_tab("/").has_text(css("#board ~ p"), "see whether your order survives")
 }
