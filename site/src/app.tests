@@ -2,7 +2,7 @@ import random
 import test_tabs { BrowserTab, css, open_blank_tab, open_tab, wait }
 
 import ./rules/helpers as rules_helpers { crowd_word }
-import ./views/helpers { board_button, figures, move_by_keys, names }
+import ./views/helpers { board_button, delay_button, figures, move_by_keys, names }
 
 with test_tabs
 
@@ -152,8 +152,7 @@ test "no label on a timeline is printed over another" {
 }
 
 // These are as wide as the traffic's names and times make them.
-const other_labels =
-  ".ruler > small, .strip .who > *, .strip .ready, .flight > b, .outcomes .who b, .saved b, .half b"
+const other_labels = ".ruler > small, .strip .who > *, .strip .ready, .delay, .flight > b, .outcomes .who b, .saved b, .half b"
 
 // Each of these has to hold all that's in it.
 const holders = [
@@ -192,6 +191,19 @@ fn open_everything(address: Str, is_touch: Bool) -> BrowserTab {
   tab
 }
 
+test "a phone stays readable after a delay, and no aircraft is drawn over a button" {
+  set_time_limit(120s)
+  tab = open_everything("/", is_touch: true)
+  tab.resize(390, 800)
+  tab.tap(delay_button("Gull"))
+  tab.click("Edit this traffic")
+  for width in [320, 390, 705] {
+    expect_to_be_readable(tab, width)
+    expect overlapping(tab, ".delay, .strip .aircraft") == []
+    for box in tab.bounding_boxes(css(".delay")) { expect min(box.width, box.height) >= 24.0 }
+  }
+}
+
 test "a crowd with the widest names can be read, in its best order and its worst" {
   set_time_limit(120s)
   tab = open_everything("/?traffic={crowd_word}&limit=7", is_touch: each(false, true))
@@ -218,5 +230,7 @@ test "so can the most extreme traffic, on either side of each change of layout" 
     i => "{name}{"WMQGOCDH"[i..i + 1]}.{weights[i..i + 1]}.{if i < 7 { ready } else { 1200 }}",
   )
   tab = open_everything("/?traffic={flights.join("-")}&order={order}&limit=7", is_touch: true)
-  for width in [320, 390, 704, 705, 832, 833, 928, 929, 1200] { expect_to_be_readable(tab, width) }
+  for width in [320, 390, 704, 705, 768, 769, 832, 833, 928, 929, 1200] {
+    expect_to_be_readable(tab, width)
+  }
 }

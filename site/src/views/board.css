@@ -21,9 +21,6 @@
 #board :global(.strips) { gap: 3px }
 #board :global(.sortable-row) { gap: 0; padding: 0 var(--edge) 0 0 }
 
-/* While a row is lifted, the list takes any click as its new place, so no button is offered. */
-#board :global(.strips:has(.lifted) .delay) { visibility: hidden }
-
 #board :global(.sortable-handle) {
   flex: none;
   box-sizing: border-box;
@@ -33,11 +30,16 @@
   padding-inline: calc((var(--handle) - 12px) / 2);
 }
 
+/* With so much beside it, this axis runs out of room for its labels before the others do. */
+@media (max-width: 48rem) {
+  #board :global(.axis span:nth-child(even)) { display: none }
+}
+
 /* A long name would leave no room for the lane, so that gets a line of its own. */
 @media (max-width: 44rem) {
   #board { --handle: 1.6rem; --edge: 0.4rem }
   #board :global(.board-row) { grid-template: "who who who when" "ready delay time time" / 2.1rem 2.4rem minmax(0, 1fr) auto; column-gap: 0.25rem; font-size: 0.8rem }
   #board :global(.board-row > .ready) { text-align: start }
-  #board :global(.board-row > :is(.lane, .axis, .runway-bar)) { margin-left: 0.8rem }
+  #board :global(.board-row > :is(.lane, .axis, .runway-bar)) { margin-inline: 0.8rem 1.7rem }
   #board :global(.board-row small) { font-size: 0.7rem }
 }

@@ -43,6 +43,7 @@ pub view Board() {
             landing={@landed[place]}
             gap={gap_behind(@shown, place)}
             scale={@scale}
+            is_any_lifted={@rows.holding is not none}
             on.delay={lesson.delay(@landed[place].flight.name)}
           />
         }

@@ -6,9 +6,12 @@ import ./plane { Plane }
 import ./timeline { Scale }
 
 // One flight's row: when it could have landed, when it does, and the gap that it leaves behind it.
-pub view Strip(landing: Landing, gap: Int, scale: Scale, on.delay) {
+pub view Strip(landing: Landing, gap: Int, scale: Scale, is_any_lifted: Bool, on.delay) {
   flight = landing.flight
   touchdown = scale.percent(landing.time)
+
+  // While a row is lifted, the list takes any click as that row's new place.
+  is_off = is_any_lifted or not can_delay(flight)
 
   <div class="strip board-row">
     <div class="who weight-{flight.weight.name}">
@@ -22,9 +25,9 @@ pub view Strip(landing: Landing, gap: Int, scale: Scale, on.delay) {
     <button
       class="delay"
       aria-label="Delay {flight.name} by {clock(delay_seconds)}"
-      aria-disabled={not can_delay(flight)}
+      aria-disabled={is_off}
       on.pointerdown={event.stop_propagation()}
-      on.click={on.delay()}
+      on.click={if not is_off { on.delay() }}
     >
       "+{clock(delay_seconds)}"
     </button>

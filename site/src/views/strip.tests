@@ -175,15 +175,14 @@ test "a mouse that drags from the button lifts nothing, and a double click delay
   expect names(tab) == first_come and ready_times(tab).starts_with("1:00 0:10 0:30")
 }
 
-test "while a row is lifted there's no button to press, and Tab puts the row back" {
+test "while a row is lifted the buttons are off, and Tab puts the row back" {
   tab = open_tab("/")
   tab.press_in(css("#board li:first-child .sortable-handle"), "space")
   tab.press("down")
-  expect not tab.is_visible(css(".delay"))
+  expect tab.count(css(".delay[aria-disabled=true]")) == 8
   tab.press("tab")
-  expect tab.is_visible(css(".delay"))
-  tab.click(delay_button("Pipit"))
-  expect names(tab) == first_come and ready_times(tab) == "0:00 0:10 0:30 1:20 2:10 2:00 2:50 3:20"
+  tab.press("enter")
+  expect names(tab) == first_come and ready_times(tab) == "0:30 0:10 0:30 1:20 1:40 2:00 2:50 3:20"
 }
 
 test "a card that's left lifted isn't moved by a delay" {
