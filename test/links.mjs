@@ -61,4 +61,27 @@ await withTab(process.env.SITE, async tab => {
     await expectSoon(address, `${tab.origin}/?traffic=morning&limit=2`);
     await expectSoon(() => document.querySelector(".limits [aria-pressed=true]").textContent, "2");
   });
+
+  await test("a burst of delays stops at 20:00, and Undo takes back every one", async () => {
+    const press = (selector, times) => tab.run(async (selector, times) => {
+      for (let i = 0; i < times; i++) {
+        document.querySelector(selector).click();
+        await new Promise(resolve => setTimeout(resolve));
+      }
+    }, selector, times);
+
+    await tab.visit("/");
+    for (let row = 1; row <= 8; row++) await press(`#board li:nth-child(${row}) .delay`, 41);
+
+    // Each late aircraft was ahead of those that it draws level with, so it stays ahead.
+    const flights = "Pipit.L.1180-Wren.L.1180-Raven.M.1190-Stork.H.1190-Heron.H.1190-Gull.M.1200-Finch.L.1200-Condor.S.1200";
+    await expectSoon(address, `${tab.origin}/?traffic=${flights}&order=82751643`);
+
+    // 294 of those presses were delays.
+    const undo = "#edit-traffic + button", title = () => document.querySelector("#board h3").textContent;
+    await press(undo, 293);
+    await expectSoon(title, "Custom traffic");
+    await press(undo, 1);
+    await expectSoon(address, `${tab.origin}/?traffic=morning`);
+  });
 });

@@ -145,10 +145,22 @@ test "Back and Forward show their own order and limit" {
   expect shown(tab) == before and tab.is_disabled(board_button("Undo"))
 }
 
+test "Back from a delay starts afresh, and Forward opens the delayed flights" {
+  tab = open_tab("/?traffic=club")
+  before = shown(tab)
+  tab.visit("{tab.address()}#race")
+  tab.click("Delay Wren by 0:30")
+  after = shown(tab)
+  tab.back()
+  expect shown(tab) == before and before != after and tab.is_disabled(board_button("Undo"))
+  tab.forward()
+  expect shown(tab) == after
+}
+
 // All that an address is meant to keep.
 fn shown(tab: BrowserTab) -> List<Text> { tab.texts(css(".notice, #board h3, .strip, .limit h3")) }
 
-type Change = move | undo | limit | edit_traffic | other_traffic | bad_link | jump | back
+type Change = move | delay | undo | limit | edit_traffic | other_traffic | bad_link | jump | back
 
 test "whatever the reader does, the address opens the same page for someone else" {
   set_time_limit(180s)
@@ -159,6 +171,7 @@ test "whatever the reader does, the address opens the same page for someone else
   for turn in 1..=30 {
     match Change.all[rng.below(Change.all.size)] {
       :move => move_by_keys(tab, 1 + rng.below(3), 1 + rng.below(3))
+      :delay => tab.click(css("#board li:nth-child({1 + rng.below(8)}) .delay"))
       :undo if tab.is_enabled(board_button("Undo")) => tab.click(board_button("Undo"))
       :limit => tab.click(css(".limits button:nth-child({1 + rng.below(4)})"))
       :edit_traffic => {
