@@ -1,6 +1,7 @@
 // What the reader has chosen so far, and the schedules that follow from it.
 import extra/undo
-import ./delay { can_delay, delayed }
+import ./custom { are_allowed }
+import ./delay { can_delay, delayed, is_delay, keeps_turns }
 import ./link { Link, Unknown, is_truthful }
 import ./order { Limit, Order }
 import ./scenario { Scenario }
@@ -26,7 +27,8 @@ pub type Puzzle {
 }
   // No notice outlasts the part that it's about.
   claim is_truthful(@unknown, @scenario, @yours.order, @limit)
-  claim @traffic == @scenario.traffic()
+  claim @traffic == @scenario.traffic() and are_allowed(@traffic.flights)
+  claim @history.max_steps > 0
   claim @first_come == Schedule(@traffic, Order.first_come())
   claim @yours == Schedule(@traffic, @yours.order)
   claim @best == best_schedule(@traffic, @limit)
@@ -112,6 +114,7 @@ pub fn Puzzle.toggle_answer(edit self) {
 
 pub fn Puzzle.set_order(edit self, next: Order) {
   claim @yours.order == next
+  claim if next != old @yours.order { @previous() == old @attempt() }
   claim identical(self, Puzzle { ..old self, yours: @yours, history: @history, unknown: @unknown })
   claim @unknown == Unknown { ..old @unknown, order: none }
 
@@ -123,6 +126,18 @@ pub fn Puzzle.set_order(edit self, next: Order) {
 
 // Unlike new traffic, a delay keeps the reader's work, and Undo can take it back.
 pub fn Puzzle.delay(edit self, late: FlightId) {
+  claim @limit == old @limit and @is_revealed == old @is_revealed
+  claim if old @traffic.flights[late].ready + 30 > 1200 {
+    identical(self, old self)
+  } else {
+    is_delay(old @traffic, old @yours.order, late, @traffic, @yours.order)
+      and keeps_turns(old @yours.order, @traffic, @yours.order)
+      and @scenario is :custom(_)
+      and @unknown == Unknown {}
+      and @can_undo()
+      and @previous() == old @attempt()
+  }
+
   if not can_delay(@traffic.flights[late]) { return }
   (custom, order) = delayed(@traffic, @yours.order, late)
   @history.record(@attempt())
@@ -133,6 +148,7 @@ pub fn Puzzle.delay(edit self, late: FlightId) {
 pub fn Puzzle.can_undo(self) -> Bool { @history.can_undo() }
 
 pub fn Puzzle.take_back(edit self) {
+  claim @attempt() == old @previous()
   claim @limit == old @limit and @is_revealed == old @is_revealed
   claim if @scenario == old @scenario {
     identical(self, Puzzle { ..old self, yours: @yours, history: @history, unknown: @unknown })
@@ -147,6 +163,13 @@ pub fn Puzzle.take_back(edit self) {
 }
 
 fn Puzzle.attempt(self) -> Attempt { Attempt { scenario: @scenario, order: @yours.order } }
+
+// What Undo would bring back.
+fn Puzzle.previous(self) -> Attempt {
+  var history = @history, attempt = @attempt()
+  history.undo(edit attempt)
+  attempt
+}
 
 // Only searches for the best order again if the traffic has changed.
 fn Puzzle.show(edit self, attempt: Attempt) {

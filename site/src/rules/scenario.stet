@@ -2,7 +2,7 @@
 // their size.
 import random
 
-import ./custom { Custom }
+import ./custom { Custom, are_allowed }
 import ./traffic { Flight, Traffic, flight_count }
 import ./wake { Weight }
 
@@ -13,6 +13,9 @@ pub type Deal = Int where 1 <= it <= deal_count
 pub type Scenario = morning | club | night | dealt(Deal) | custom(Custom)
 
 pub fn Scenario.traffic(self) -> Traffic {
+  // So any traffic can become custom traffic, as it does after a delay.
+  claim are_allowed(result.flights)
+
   match self {
     :morning => morning_rush
     :club => flying_club
@@ -111,8 +114,16 @@ const fleet: List<(Text, Weight)> = [
 
 // The flights come 10 to 60 seconds apart, which is at least as fast as a runway can take them.
 fn dealt_traffic(deal: Deal) -> Traffic {
+  claim are_allowed(result.flights)
+
   var rng = random.new(deal), flights = List<Flight>(), ready = 0
-  for (name, weight) in rng.sample(fleet, flight_count) {
+  drawn = rng.sample(fleet, flight_count)
+  prove fleet.all_distinct(bird => bird.0.lower_ascii())
+  prove drawn.all_distinct(bird => bird.0.lower_ascii())
+  for at, (name, weight) in drawn {
+    invariant flights.size == at and 0 <= ready <= 60 * at
+    invariant every i, flight in flights { flight.name == drawn[i].0 and flight.ready <= 420 }
+
     flights.push(Flight { name, weight, ready: u16(ready) })
     ready += 10 * (1 + rng.below(6))
   }
