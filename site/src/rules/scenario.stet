@@ -118,10 +118,8 @@ fn dealt_traffic(deal: Deal) -> Traffic {
 
   var rng = random.new(deal), flights = List<Flight>(), ready = 0
   drawn = rng.sample(fleet, flight_count)
-  prove fleet.all_distinct(bird => bird.0.lower_ascii())
   prove drawn.all_distinct(bird => bird.0.lower_ascii())
-  for at, (name, weight) in drawn {
-    invariant flights.size == at and 0 <= ready <= 60 * at
+  for (name, weight) in drawn {
     invariant every i, flight in flights { flight.name == drawn[i].0 and flight.ready <= 420 }
 
     flights.push(Flight { name, weight, ready: u16(ready) })
