@@ -67,9 +67,17 @@ The figures are right:
 Whatever the reader does:
 
 - The best order is the one for the traffic and the limit now chosen, and the other two schedules are for that traffic too.
-- New traffic resets the order, empties Undo, hides the answer and keeps the limit. A change to the order, the limit or whether the answer shows leaves the other two alone.
+- Choosing new traffic resets the order, empties Undo, hides the answer and keeps the limit. A change to the order, the limit or whether the answer shows leaves the other two alone.
 - A new deal never has the number of the one that it replaces.
 - For your order, or any that a held card could give, the verdict is "Promise broken" exactly when somebody has moved further than the limit, and it lists exactly those aircraft. It's "As fast as it gets" exactly when the limit is kept and no schedule within it finishes sooner.
+
+Delays:
+
+- A delay makes that one aircraft ready 30 seconds later, and changes no other flight. The same aircraft land in the same sequence, the limit stays, and so does whether the answer shows. The traffic becomes custom, and no mark for a notice is left.
+- Of any two that are then ready together, the one that came first still does.
+- Any aircraft in any traffic can be delayed, unless it would be ready after 20:00. Then nothing changes.
+- In your order, a delay lands nobody sooner, and nobody more than 30 seconds later.
+- Undo straight after a delay or a move gives back exactly the traffic, with its title, and the order from before it. Undo never changes the limit, or whether the answer shows. Going further back is only tested.
 
 Custom traffic and links:
 
@@ -90,10 +98,11 @@ The search is proved to end. It can't panic unless it runs out of stack, and nor
 - That a link opens the flights that it always has. Tests spell out the three named kinds of traffic and three deals, and hold a hash of all 9,999 deals.
 - That the page shows what its address holds, with the notices, even after Back or Forward, and that a change moves neither the scroll nor the focus.
 - The form's words and focus, and that flights which are already shown only close it.
-- The copied links. test/links.mjs drives Chromium itself to refuse the clipboard, serve the site from a folder, and change the address 300 times in a burst.
+- The copied links. test/links.mjs drives Chromium itself to refuse the clipboard, serve the site from a folder, change the address 300 times in a burst, and delay everyone as far as they'll go.
 - That the widest names and the longest times can be read in every figure, from 320 to 1200 pixels wide. It's proved that a timeline's names are given the room that they ask for, but only tested that this is enough.
 - How many orders a limit allows, and that nobody is moved when moving gains nothing at all.
-- Which order Undo goes back to. It's compared with a plain list, on generated steps. It keeps the last 1,000 orders.
+- Several Undos in a row. They're compared with a plain list, on generated moves and delays. Undo keeps the last 1,000 steps.
+- That a row's button delays its own aircraft by mouse, finger and keyboard, lifts nothing, keeps the focus and discards the form.
 - What the page draws and does, including that a held row or card shows what a drop gives, and changes nothing until then. Page tests read back its figures, lists and colors, measure its drawings against their axes, check that no timeline's labels overlap, and try dragging, Undo, interrupted gestures and small screens.
 - That high contrast (forced colors), light or dark, hides nothing, and that the chosen limit and pair are plain to see. Stet's page tests can't turn that mode on, so test/high-contrast.mjs drives Chromium itself and reads the pixels.
 
@@ -105,10 +114,14 @@ The search is also compared with a slow model that tries every order.
 - **Fairness** is measured by the worst setback, which is the most that any one aircraft lands later than under first come, first served.
 - **Lost to wake** is time when the runway is clear, a minute after a landing, and the next aircraft is ready but held. Time before it's ready is **idle**, which includes any before the first landing.
 - The limit binds the revealed order. The reader may break it, and is told who has moved too far.
+- In a tie after a delay, the one that **came first** is the one that was first just before that press. An aircraft that has already fallen behind another doesn't get its turn back when they draw level.
+- The limit counts places from first come, first served at the new ready times. So a delay can turn the verdict to "Promise broken", though the reader has moved nobody.
+- Taking back a delay discards an open form too, and doesn't bring back the notices.
+- While a row is lifted, the "+0:30" buttons are dimmed, since a click anywhere on the list is that row's new place.
 - The notices for a mistyped link stay at the top of the window, since a link may open at a figure, as in `?traffic=77.#race`. The 30 characters that they quote are Unicode code points.
 - The first of a repeated key counts whatever its capitals, so `?Traffic=night&traffic=club` opens Quiet night. While only `traffic` was read, it opened Flying club. Only a link that repeats the key in other capitals can open other flights than it did.
 - A change writes just the three parts, so it drops other keys and a `#figure`. Opening a link doesn't rewrite it.
-- Back or Forward to another order or limit of the same traffic, within one load of the page, keeps Undo and the answer.
+- Back or Forward to another order or limit of the same traffic, within one load of the page, keeps Undo and the answer. Across a delay the traffic differs, so they start afresh.
 - In a link, custom flights may have spaces around names and seconds, and leading zeros, as in the form.
 - Of two names that match, the form marks the lower. Once it's been refused, its marks follow the typing.
 - "Copied", or the link to copy by hand, goes when the traffic, the order or the limit changes.
@@ -116,7 +129,7 @@ The search is also compared with a slow model that tries every order.
 
 ## The code
 
-- site/src/rules/ has the rules and their claims, with no state or views. Start at schedule.stet, search.stet, puzzle.stet and link.stet.
+- site/src/rules/ has the rules and their claims, with no state or views. Start at schedule.stet, search.stet, puzzle.stet, delay.stet and link.stet.
 - site/src/lesson.stet keeps the reader's `Puzzle` in step with the address, and site/src/app.stet has the essay.
 - site/src/views/ has the figures, with their styles and page tests beside them.
 - test/ has the scripts that try high contrast and links.
