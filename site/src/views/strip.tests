@@ -220,3 +220,17 @@ test "the button stays under the pointer as the form and the notices go" {
   wait(1s)
   expect (tab.bounding_box(delay_button("Stork")).y - before.y).abs() < 2.0
 }
+
+test "a lifted row's aircraft can vanish with its traffic, and the buttons still work" {
+  tab = open_tab("/?traffic=night")
+  tab.visit("/?traffic=night#board")
+  tab.click("Try Morning rush")
+  tab.press_in(css("#board li:nth-child(5) .sortable-handle"), "space")
+  tab.press("down")
+  tab.back()
+  wait(1s)
+  expect names(tab) == "Owl Heron Wren Condor Raven Robin Stork Finch"
+  expect tab.count(css(".delay[aria-disabled=true]")) == 0
+  tab.click(delay_button("Owl"))
+  expect ready_times(tab).starts_with("0:30 1:30")
+}
