@@ -44,7 +44,7 @@ Keys are read in any capitals, the first of a repeated key counts, and other key
 
 ## What's proved
 
-These hold for any eight flights, custom traffic included, and any limit. Every landing time on the page comes from a `Schedule`, which can't be built unless it keeps the first three.
+These hold for any eight flights, custom traffic included, and any limit. The first four hold for your order, the revealed order, and first come, first served alike.
 
 - Every aircraft lands exactly once.
 - None lands before it could arrive.
@@ -52,43 +52,43 @@ These hold for any eight flights, custom traffic included, and any limit. Every 
 - In a given order, nobody waits longer than those rules demand.
 - The revealed order moves nobody further than the limit, forward or back.
 - It never finishes later than first come, first served. Indeed, no schedule that keeps these rules and the limit finishes sooner.
-- Of those that finish as soon, it has the smallest worst setback, and then the least total waiting. If it finishes no sooner than first come, first served, it sets nobody back. A looser limit never makes it slower.
-- Moving an aircraft puts it in the place asked for, and leaves the others in their order. Working out that place from a drag is only tested.
+- Of the orders within the limit that finish as soon, it has the smallest worst setback, and then the least total waiting. If it finishes no sooner than first come, first served, it sets nobody back. A looser limit never makes it slower.
+- Moving an aircraft puts it in the place asked for, and leaves the others in their order.
 
-The figures are right:
+The figures:
 
-- Each aircraft's wait, its move, and its gain or loss against first come, first served. So are the total waiting and the worst setback.
+- Each aircraft's wait, its move, and its gain or loss against first come, first served are right. So are the total waiting and the worst setback.
 - The lists of who lands sooner, who waits longer and who is worst off have exactly those aircraft, once each.
 - The chart's saving and setback for a limit are those of the order that's revealed at that limit. A limit of 0 has neither.
 - Every second before the last landing is counted once, as landing, lost to wake or idle. In a second that's lost to wake, the next aircraft is ready and is still inside somebody's gap. In an idle one, it isn't ready.
 - The last landing is at 7:00 plus the time lost to wake plus the idle time.
-- The length of the wake behind an aircraft is its gap to the next one, or a longer gap to a later one for which it's the last wake to clear. Every second that's lost to wake lies under one of these.
+- The wake behind an aircraft is as long as its gap to the next one. If it's also the last wake to clear for an aircraft further back, it's as long as the longest of those gaps. Every second that's lost to wake lies under one of these wakes.
 
 Whatever the reader does:
 
-- The best order is the one for the traffic and the limit now chosen, and the other two schedules are for that traffic too.
+- All landing times are for the traffic now chosen, and the best order is for the limit now chosen.
 - Choosing new traffic resets the order, empties Undo, hides the answer and keeps the limit. A change to the order, the limit or whether the answer shows leaves the other two alone.
 - A new deal never has the number of the one that it replaces.
 - For your order, or any that a held card could give, the verdict is "Promise broken" exactly when somebody has moved further than the limit, and it lists exactly those aircraft. It's "As fast as it gets" exactly when the limit is kept and no schedule within it finishes sooner.
 
 Delays:
 
-- A delay makes that one aircraft ready 30 seconds later, and changes no other flight. The same aircraft land in the same sequence, the limit stays, and so does whether the answer shows. The traffic becomes custom, and no mark for a notice is left.
-- Of any two that are then ready together, the one that came first still does.
+- A delay makes that one aircraft ready 30 seconds later, and changes no other flight. The same aircraft land in the same sequence, the limit stays, and so does whether the answer shows. The traffic becomes custom, and a link's notices are cleared.
+- Of any two that are then ready together, the one that came first just before the delay still does.
 - Any aircraft in any traffic can be delayed, unless it would be ready after 20:00. Then nothing changes.
 - In your order, a delay lands nobody sooner, and nobody more than 30 seconds later.
 - Undo straight after a delay or a move gives back exactly the traffic, with its title, and the order from before it. Undo never changes the limit, or whether the answer shows. Going further back is only tested.
 
 Custom traffic and links:
 
-- Eight flights are accepted exactly when their names and ready times keep the rules above. They're then the same flights, by ready time, with a tie going to the higher row.
+- Eight flights are accepted exactly when their names and ready times keep the rules under "Writing traffic". They're then the same flights, by ready time, with a tie going to the higher row.
 - The form is refused exactly when some field has a problem to show. Turning what's typed into flights, such as 2:07 into 127 seconds, is only tested.
-- The query that's written for the page reads back as exactly its traffic, order, limit and bad values. Putting it in the address after each change is only tested.
-- A value that names traffic, an order or a limit opens it with no notice, whatever the other two parts are. Any other value gives that part's default, and is marked for a notice unless it's empty. Which spellings of custom flights are read, besides the page's own, is only tested, and so is matching keys in other capitals.
-- A value is marked for a notice only while it can't be used and its part is the default. Setting the order or the limit clears just that part's mark, and choosing traffic clears them all.
-- Following an address gives exactly what it holds, and changes nothing if the page already shows that.
+- The link that's written for the page reads back as exactly its traffic, order and limit, with any parts that couldn't be used. Putting it in the address after each change is only tested.
+- Each usable part of a link opens with no notice, whatever the other two are. An unusable part gives its default, and a notice unless it's empty. For links that the page didn't write, two things are only tested: finding the parts, as when a key is repeated or in other capitals, and which spellings of custom flights are read.
+- A part has a notice only while its value can't be used and its default is in force. Setting the order or the limit clears just that part's notice, and choosing traffic clears them all.
+- Going Back or Forward to a link gives exactly what it holds, and changes nothing if the page already has that. Noticing that the address has changed is only tested.
 
-**Where the proofs stop.** They cover the values that site/src/rules/ works out. Passing a click to those rules, and turning their answers into words and drawings, is only tested. That includes the words for each verdict.
+**Where the proofs stop.** They cover the values that site/src/rules/ works out. Passing a click or a drag to those rules is only tested, and that includes finding which aircraft and which place it means. So is turning their answers into words and drawings, such as the verdicts and the notices.
 
 The search is proved to end. It can't panic unless it runs out of stack, and nor can moving an aircraft, or working out a schedule, its figures or the verdict. Elsewhere, as in dealing traffic, Undo and the views, it's only tested that nothing panics, and the claims cover calls that return. That traffic has eight flights, in order of arrival, is checked when it's made.
 
