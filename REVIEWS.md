@@ -26,3 +26,41 @@ These follow README.md or the ticket, or break neither, but could hurt a reader.
 5. **"Best" can be a poor trade.** At `?traffic=4276&limit=6`, the best order saves 0:10, sets Swan back by 7:10, and adds 0:30 to the total waiting.
 6. **With much of the form in view, a delay moves its own button.** At 1200 by 900, open the form, scroll until Wren's row is at the bottom of the window, and click its "+0:30" twice. The form closes and the rows jump up by 478 pixels, so the second click misses. No second click that was tried hit another button.
 7. **The last Undo drops the keyboard's focus,** as its button is disabled. In Chromium, Tab still goes on from there.
+
+## 2027-01-08, a second look, where the first didn't
+
+**One bug found.** It gives no wrong figure, and loses no work.
+
+### The bug
+
+**With a row left lifted, a click elsewhere sends the page and the focus back to that row.**
+
+- **Input.** Open Morning rush at 1366 by 700. Click the handle of Condor's row once, which lifts it. Scroll down to "Nobody moves too far", and click the limit 3.
+- **Right answer.** The limit becomes 3, the page stays where it is, and the "3" has the focus, as when no row is lifted. README.md says that "a change moves neither the scroll nor the focus".
+- **What it did.** The limit became 3, but the page scrolled 1,200 pixels up to the timeline, and the focus went to "Move Condor".
+
+The same was seen in these ways:
+
+- Click the race's "Play" in place of the limit. The page goes up by 1,840 pixels, and the race runs out of sight. A click on the essay's plain text sends it back too.
+- Lift the row by Space, or lift a card. At 390 by 700, tap the handle and then the limit.
+- Open the form, click Condor's handle, click the eighth name, and type "ab". The field doesn't get the focus, and still says "Raven". Enter then lifts Condor again.
+
+### What was tried
+
+All of it was on the built page in Chromium, with no other browser, real phone or screen reader. Nothing else was wrong, apart from the points for the owner below.
+
+- The race, on 70 deals and 30 sets of custom flights, at six moments each. Every lane's count, names and aircraft past the threshold matched a separate model. Also pausing, replaying, the slider, and a delay or Undo at its end, or a new limit or traffic while it plays.
+- All 16 pairs of the wake table and their swaps, and sorting the answer's table by each column, with delays while it's sorted.
+- What the essay says: the orders that each limit allows, and the exercises on Flying club and Quiet night. Two places bought most of the saving in 62 of the 70 deals.
+- 144 drags by finger, of rows and of cards, at six widths from 320 to 1024, half of them ending on a boundary. None flickered, and each drop gave what was shown while it was held.
+- Undo, Start over, a limit, the answer, copying and other traffic, each pressed while a row or card was lifted.
+- The real clipboard, a reload, leaving and coming back with the form open, and Undo after 1,100 moves, which took back 1,000.
+- The Tab order, the names and announcements given to a screen reader, dark mode, print styles, large text and short windows.
+
+### For the owner to decide
+
+The first review's seven points are still open. These are new.
+
+8. **A row held at the window's edge scrolls the page far past its list.** At 390 by 664, press "Skip to the runway", which leaves the last row below the window. Drag Condor to the bottom edge and hold it for two seconds. It drops in last place, rightly, but the timeline is by then about 900 pixels above the window.
+9. **Notices can cover a zoomed page, and can't be closed.** At 320 by 180, which is a small laptop at 400%, one notice takes 109 pixels of the height, wherever the page is scrolled. The three of `?traffic=77.&order=1&limit=9` take 169.
+10. **Large text doesn't fit a phone.** At 390 wide with the browser's text at 24 pixels, the timeline's axis labels run together, and the page is 49 pixels too wide. At 20 pixels the page fits.
