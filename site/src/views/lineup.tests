@@ -1,3 +1,4 @@
+import random
 import test_tabs { BrowserTab, css, open_blank_tab, wait }
 
 import ./helpers { names }
@@ -19,6 +20,31 @@ fn open_with(device: Device, height: Int, address: Str = "/") -> BrowserTab {
 
 fn press(tab: BrowserTab, device: Device, target: Str) {
   if device == :finger { tab.tap(target) } else { tab.click(target) }
+  wait(100ms)
+}
+
+// Unlike a click or a tap, this will press a control that's disabled.
+fn press_at(tab: BrowserTab, device: Device, target: Str) {
+  box = tab.bounding_box(target)
+  hold(tab, device, css("html"), box.x + box.width / 2.0, scrolled(tab) + box.y + box.height / 2.0)
+  let_go(tab, device)
+}
+
+fn hold(tab: BrowserTab, device: Device, target: Str, x: F64, y: F64) {
+  if device == :finger { return tab.finger_down(target, x, y) }
+  tab.point_at(target, x, y)
+  tab.pointer_down()
+}
+
+// `y` is from the top of the window.
+fn move_to(tab: BrowserTab, device: Device, x: F64, y: F64) {
+  (page, down) = (css("html"), y + scrolled(tab))
+  if device == :finger { tab.finger_move(page, x, down) } else { tab.point_at(page, x, down) }
+  wait(100ms)
+}
+
+fn let_go(tab: BrowserTab, device: Device) {
+  if device == :finger { tab.finger_up() } else { tab.pointer_up() }
   wait(100ms)
 }
 
@@ -67,4 +93,99 @@ test "a field that's clicked while a row is lifted gets the typing" {
   tab.click("Name 8")
   for key in ["end", "a", "b"] { tab.press(key) }
   expect tab.is_focused("Name 8") and tab.value("Name 8") == "Ravenab" and lifted(tab) == 0
+}
+
+// Where the reader is, what they're working on, and what they'd hand in.
+fn situation(tab: BrowserTab) -> List<Text> {
+  focus = if tab.count(css(":focus")) == 0 { "" } else { "{tab.bounding_box(css(":focus"))}" }
+  shown = tab.texts(css("h3, .strip, .flight, .lifted, .verdict, .sharing, .controls button"))
+  shown + ["{scrolled(tab).round()}", focus, tab.address(), tab.copied() else ""]
+}
+
+// One of each kind of thing that can be pressed, with or without an effect of its own.
+const outside_both_lists = [
+  "main > section:first-child > h2",
+  "#edit-traffic",
+  "#name-7",
+  "#editor .toolbar button:last-child",
+  "#board .score",
+  "#board .ruler:has(.runway-bar)",
+  "#edit-traffic + button",           // Undo, which is disabled.
+  "#edit-traffic + button + button",  // Start over.
+  ".limits button:nth-child(4)",
+  ".verdict",
+  ".verdict + button",
+  ".sharing button:first-child",
+  "#race .controls button",
+  "#race input",
+  ".exercises article:nth-child(2) button",
+]
+
+test "any press outside a list does just what it does when nothing is lifted" {
+  set_time_limit(300s)
+  (device, figure, other, key) = each(
+    (Device.mouse, "#board", "#challenge", "down"),
+    (Device.finger, "#challenge", "#board", "right"),
+  )
+
+  var rng = random.new(1), targets = outside_both_lists.map(selector => css(selector))
+  targets.extend([handle(other, 2), css("{other} li:nth-child(3) > div")])
+  if other == "#board" { targets.push(helpers.delay_button("Pipit")) }
+
+  for target in targets {
+    (place, steps, y) = (1 + rng.below(5), rng.below(4), F64(20 + rng.below(500)))
+    is_by_space = rng.below(2) == 0
+    var outcomes = List<List<Text>>()
+    for is_lifted in [false, true] {
+      // These moves keep this limit, so the verdict takes as many lines with a card held as
+      // without.
+      tab = open_with(device, 700, address: "/?order=21345678&limit=4")
+      tab.set_clipboard("")
+      tab.click("Edit this traffic")
+      tab.focus(handle(figure, place))
+      if is_lifted {
+        if is_by_space { tab.press("space") } else { press(tab, device, handle(figure, place)) }
+        for _ in 0..steps { tab.press(key) }
+      }
+
+      scroll_to(tab, target, y: y)
+      expect lifted(tab) == if is_lifted { 1 } else { 0 }
+      press_at(tab, device, target)
+      outcomes.push(situation(tab))
+      tab.close()
+    }
+
+    expect (target, outcomes[1]) == (target, outcomes[0])
+  }
+}
+
+test "a drop in the other list puts a lifted row back too, and the page stays put" {
+  device = each(Device.all)
+  tab = open_with(device, 700)
+  press(tab, device, handle("#board", 5))
+  scroll_to(tab, css(".cards"))
+  top = tab.bounding_box(css(".cards")).y
+  hold(tab, device, css(".cards"), 30.0, 60.0)
+  wait(600ms)
+  second = tab.bounding_box(css(".flight", showing: "Wren"))
+  move_to(tab, device, second.x + second.width / 2.0, top + 60.0)
+  let_go(tab, device)
+  expect tab.address() == "/?traffic=morning&order=21345678" and lifted(tab) == 0
+  expect (tab.bounding_box(css(".cards")).y - top).abs() < 1.0
+}
+
+test "Escape and a drop still go back to the row, even after one was put back by a click" {
+  tab = open_with(:mouse, 700)
+  tab.click(handle("#board", 1))
+  tab.click("3 places")
+  expect tab.has_text(css("#board .sortable-news"), "Condor is back at 1 of 8")
+  for (key, place) in [("escape", 1), ("space", 2)] {
+    tab.click(handle("#board", 1))
+    tab.press("down")
+    scroll_to(tab, "3 places")
+    tab.press(key)
+    wait(100ms)
+    expect tab.is_focused(handle("#board", place))
+    expect 0.0 <= tab.bounding_box(handle("#board", place)).y < 650.0
+  }
 }
