@@ -18,6 +18,10 @@ It's a page with no server, written in Stet. Stet's pages are experimental, and 
 5. Try other traffic, or write your own with "Edit this traffic". New traffic resets your order and Undo, hides the answer and keeps the limit.
 6. Hand in your order with "Copy my answer", or set the traffic and the limit for a class with "Copy the exercise".
 
+### Lifting a row or card
+
+A click or tap on its handle lifts it, as Space does, and a click on the list then places it. You can scroll meanwhile. A click or tap outside the list puts it back, and otherwise does just what it would with nothing lifted, to the scroll and the focus too. Escape and a drop go back to the row.
+
 ### Running late
 
 A delay makes one aircraft ready 30 seconds later. If two are then ready together, the one that came first still does. The same aircraft land in the same sequence, the limit stays, and the answer stays shown or hidden. The title becomes "Custom traffic", and everything is worked out for the new ready times, first come, first served included. A delay clears a link's notices and discards an open form.
@@ -97,6 +101,7 @@ The search is proved to end. It can't panic unless it runs out of stack, and nor
 - The numbers in the wake table.
 - That a link opens the flights that it always has. Tests spell out the three named kinds of traffic and three deals, and hold a hash of all 9,999 deals.
 - That the page shows what its address holds, with the notices, even after Back or Forward, and that a change moves neither the scroll nor the focus.
+- That a press outside a list does the same with a row or card lifted as without. A test tries each kind of control both ways, and compares the scroll, the focus, the address and the figures.
 - The form's words and focus, and that flights which are already shown only close it.
 - The copied links. test/links.mjs drives Chromium itself to refuse the clipboard, serve the site from a folder, change the address 300 times in a burst, and delay everyone as far as they'll go.
 - That the widest names and the longest times can be read in every figure, from 320 to 1200 pixels wide. It's proved that a timeline's names are given the room that they ask for, but only tested that this is enough.
@@ -117,6 +122,7 @@ The search is also compared with a slow model that tries every order.
 - In a tie after a delay, the one that **came first** is the one that was first just before that press. An aircraft that has already fallen behind another doesn't get its turn back when they draw level.
 - The limit counts places from first come, first served at the new ready times. So a delay can turn the verdict to "Promise broken", though the reader has moved nobody.
 - Taking back a delay discards an open form too, and doesn't bring back the notices.
+- A lifted row or card is also put back when the order or the traffic changes under it, as at a drop in the other list, or at Back.
 - While a row is lifted, the "+0:30" buttons are dimmed, since a click anywhere on the list is that row's new place.
 - The notices for a mistyped link stay at the top of the window, since a link may open at a figure, as in `?traffic=77.#race`. The 30 characters that they quote are Unicode code points.
 - The first of a repeated key counts whatever its capitals, so `?Traffic=night&traffic=club` opens Quiet night. While only `traffic` was read, it opened Flying club. Only a link that repeats the key in other capitals can open other flights than it did.
@@ -132,6 +138,7 @@ The search is also compared with a slow model that tries every order.
 - site/src/rules/ has the rules and their claims, with no state or views. Start at schedule.stet, search.stet, puzzle.stet, delay.stet and link.stet.
 - site/src/lesson.stet keeps the reader's `Puzzle` in step with the address, and site/src/app.stet has the essay.
 - site/src/views/ has the figures, with their styles and page tests beside them.
+- site/src/views/lineup.stet wraps extra/sortable's list, which has no setting for when it scrolls or takes the focus. It relies on how that list behaves in the browser, so watch lineup.tests after a change of toolchain.
 - test/ has the scripts that try high contrast and links.
 - proofs/found/ is written by `stet prove`, to save it a long search.
 

@@ -8,6 +8,7 @@ import ../rules/order { Order }
 import ../rules/runway { gap_behind }
 import ../words { clock, name_list }
 import ./editor { Editor }
+import ./lineup { Lineup }
 import ./score { Score }
 import ./strip { Strip, StripKey }
 import ./timeline { Axis, RunwayBar, RunwayKey, scale_for }
@@ -36,7 +37,7 @@ pub view Board() {
         <small>"Aircraft"</small><small class="ready">"Ready"</small>
         <Axis scale={@scale}/><small class="when">"Lands at"</small>
       </div>
-      <sortable.Column board={@rows} index={0} label="Landing order" class="strips">
+      <Lineup board={@rows} label="Landing order" class="strips">
         view row(id) {
           place = @shown.order.place_of(id)
           <Strip
@@ -47,7 +48,7 @@ pub view Board() {
             on.delay={lesson.delay(@landed[place].flight.name)}
           />
         }
-      </sortable.Column>
+      </Lineup>
       <div class="board-row ruler">
         <b>"Runway"</b><RunwayBar schedule={@shown} scale={@scale}/>
       </div>

@@ -8,6 +8,7 @@ import ../rules/traffic { flight_count }
 import ../rules/verdict { is_too_far }
 import ../words { clock, name_list, places }
 import ./board { HistoryButtons }
+import ./lineup { Lineup }
 import ./plane { Plane }
 import ./sharing { Sharing }
 
@@ -33,9 +34,9 @@ pub view Challenge() {
       </hgroup>
       <HistoryButtons/>
     </div>
-    <sortable.Column board={@cards} index={0} label="Your order" class="cards">
+    <Lineup board={@cards} label="Your order" class="cards">
       view row(id) { <Card landing={@landed[@shown.order.place_of(id)]}/> }
-    </sortable.Column>
+    </Lineup>
     <div class="toolbar">
       <Verdict schedule={@shown}/>
       <button class="primary" on.click={toggle_answer()}>

@@ -1,0 +1,2 @@
+/* Whatever reaches past every edge of the window counts as in view, so nothing scrolls to it. */
+:global(.sortable.still :is(.sortable-row, .sortable-handle)) { scroll-margin: 1000000px }
