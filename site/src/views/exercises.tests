@@ -1,7 +1,7 @@
 import clock { FakeRandom }
 import test_tabs { css, open_tab }
 
-import ./helpers { board_button, move_by_keys, names }
+import ./helpers { board_button, delay_button, figures, move_by_keys, names }
 
 with test_tabs
 
@@ -94,4 +94,43 @@ test "a new deal is new even if the dice give the one that's already on the page
   dealt = dealt_from("/")
   expect dealt_from("/?traffic=club") == dealt
   expect dealt_from(dealt) != dealt
+}
+
+test "Back from a deal gives the flights, order and limit from before it, and Forward returns" {
+  typed = "BAW12.H.0-N1.L.20-DLH4.M.60-N2.L.90-UAE7.S.120-EZY9.M.150-N3.L.200-AFR3.H.240"
+  tab = open_tab("/?traffic={typed}")
+  move_by_keys(tab, 2, 1)
+  tab.click("2 places")
+  tab.click("Reveal the best order")
+  tab.click("Deal new traffic")
+  tab.click("4 places")
+  dealt = tab.texts(css("#board h3, .strip"))
+  tab.back()
+  expect tab.texts(css("#board h3")) == ["Custom traffic"]
+  expect names(tab) == "N1 BAW12 DLH4 N2 UAE7 EZY9 N3 AFR3"
+  expect tab.is_visible("Nobody moves more than 2 places")
+  shown = tab.texts(css("#board .score .figure"))
+  expect (shown[0], shown[3]) == ("10:40", "29:00")
+  expect tab.is_visible("Reveal the best order") and tab.is_disabled(board_button("Undo"))
+  tab.forward()
+  expect tab.texts(css("#board h3, .strip")) == dealt
+  expect tab.is_visible("Nobody moves more than 4 places")
+}
+
+test "each change of traffic is one step for Back, and nothing else is" {
+  tab = open_tab("/?traffic=77")
+  tab.visit("/")
+  tab.click(delay_button("Finch"))
+  tab.click("Try Flying club")
+  tab.click("Back to Flying club")
+  move_by_keys(tab, 1, 2)
+  tab.click("Try Quiet night")
+  tab.back()
+  expect tab.texts(css("#board h3")) == ["Flying club"]
+  expect names(tab) == "Wren Condor Gull Finch Pipit Raven Heron Robin"
+  tab.back()
+  expect tab.texts(css("#board h3")) == ["Custom traffic"]
+  expect tab.texts(css(".strip .ready"))[2] == "1:00" and figures(tab).ends_with(" 45:40 0:00")
+  tab.back()
+  expect tab.address() == "/?traffic=77"
 }
