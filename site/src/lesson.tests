@@ -202,3 +202,101 @@ test "whatever the reader does, the address opens the same page for someone else
     expect shown(teacher) == shown(tab)
   }
 }
+
+type Act =
+  | move
+  | delay
+  | undo
+  | start_over
+  | limit
+  | toggle_answer
+  | named_traffic
+  | deal
+  | new_flights
+  | same_flights
+  | back
+  | forward
+
+// The title, and the flights in no particular order.
+fn traffic_shown(tab: BrowserTab) -> List<Text> {
+  flights = tab.texts(css(".strip :is(.who, .ready)")).chunks(2).map(parts => parts.join(" "))
+  tab.texts(css("#board h3")) + flights.sorted()
+}
+
+fn is_afresh(tab: BrowserTab) -> Bool {
+  tab.is_visible("Reveal the best order") and tab.is_disabled(board_button("Undo"))
+}
+
+test "Back and Forward go through just what the reader had at each change of traffic" {
+  set_time_limit(180s)
+  var rng = random.new(each(1..=3))
+  tab = open_tab("/?traffic=77&limit=7")
+  elsewhere = shown(tab)
+  tab.visit("/")
+
+  // A plain model of the tab's history, which has a page for each traffic that was chosen.
+  var pages: List<List<Text>> = [shown(tab)], at = 0
+  for _ in 0..40 {
+    act = Act.all[rng.below(Act.all.size)]
+    before = traffic_shown(tab)
+    match act {
+      :move => move_by_keys(tab, 1 + rng.below(3), 1 + rng.below(3))
+      :delay => tab.click(css("#board li:nth-child({1 + rng.below(8)}) .delay"))
+      :undo | :start_over => {
+        button = board_button(if act == :undo { "Undo" } else { "Start over" })
+        if tab.is_enabled(button) { tab.click(button) }
+      }
+      :limit => tab.click(css(".limits button:nth-child({1 + rng.below(4)})"))
+      :toggle_answer => tab.click(css(".verdict + button"))
+      :named_traffic => tab.click(css(".exercises article:nth-child({1 + rng.below(2)}) button"))
+      :deal => tab.press_in("Deal new traffic", "enter")
+      :new_flights | :same_flights => {
+        tab.click("Edit this traffic")
+        if act == :new_flights { tab.type("Name {1 + rng.below(8)}", "N{rng.below(1000)}") }
+        tab.click("Use this traffic")
+      }
+      :back | :forward => {
+        to = if act == :back { at - 1 } else { at + 1 }
+        page = pages.get(to) else continue
+        if act == :back { tab.back() } else { tab.forward() }
+        expect shown(tab) == page and is_afresh(tab)
+        at = to
+      }
+    }
+
+    if act is :named_traffic | :deal | :new_flights and traffic_shown(tab) != before {
+      expect is_afresh(tab)
+      at += 1
+      pages.truncate(at)
+      pages.push(shown(tab))
+    }
+
+    pages[at] = shown(tab)
+  }
+
+  for page in reverse [elsewhere] + pages[..at] {
+    tab.back()
+    expect shown(tab) == page and is_afresh(tab)
+  }
+}
+
+test "Back starts afresh even if a delay has made the new traffic the same as the old" {
+  tab = open_tab("/")
+  tab.click("Delay Finch by 0:30")
+  before = shown(tab)
+  tab.click("Try Morning rush")
+  tab.click("Delay Finch by 0:30")
+  if each(false, true) { move_by_keys(tab, 1, 2) }
+  tab.click("Reveal the best order")
+  tab.back()
+  expect shown(tab) == before and is_afresh(tab)
+}
+
+test "Back gives the order that the reader had, though a row or card has been lifted since" {
+  tab = open_tab("/?order=23145678")
+  before = shown(tab) + tab.texts(css(".flight"))
+  tab.click("Try Flying club")
+  tab.click(css("{each("#board", "#challenge")} li:first-child .sortable-handle"))
+  tab.back()
+  expect shown(tab) + tab.texts(css(".flight")) == before and tab.count(css(".lifted")) == 0
+}
