@@ -15,7 +15,7 @@ It's a page with no server, written in Stet. Stet's pages are experimental, and 
 2. Drag the eight rows of the timeline with a mouse, a finger, or Space and the arrow keys. The times and totals change as you drag. Press a row's "+0:30" to let that aircraft run late.
 3. Limit how many places anyone may move, try to find the best order, and then reveal it to see who gains and who waits. While you hold a card, the cards and the verdict show what dropping it would give.
 4. Race the orders side by side, and compare what each limit saves with what it costs.
-5. Try other traffic, or write your own with "Edit this traffic". New traffic resets your order and Undo, hides the answer and keeps the limit.
+5. Try other traffic, or write your own with "Edit this traffic". New traffic resets your order and Undo, hides the answer and keeps the limit. Back returns what you had.
 6. Hand in your order with "Copy my answer", or set the traffic and the limit for a class with "Copy the exercise".
 
 ### Lifting a row or card
@@ -36,7 +36,7 @@ Each of the eight flights has a name of 1 to 7 letters (A to Z) or digits, one o
 
 ### Links
 
-The address always reopens the flights, order and limit on the page, with the answer hidden and Undo empty. Every change rewrites it, and adds no step to Back. It has three parts, as in `?traffic=club&order=21345678&limit=2`.
+The address always reopens the flights, order and limit on the page, with the answer hidden and Undo empty. Every change rewrites it. It has three parts, as in `?traffic=club&order=21345678&limit=2`.
 
 | Part | Its value | If it's missing or empty |
 |-|-|-|
@@ -45,6 +45,10 @@ The address always reopens the flights, order and limit on the page, with the an
 | `limit` | One digit, 0 to 7 | 1 |
 
 Keys are read in any capitals, the first of a repeated key counts, and other keys are ignored. Each part is judged alone. One that can't be used opens as if it were missing, under a notice that quotes it. It stays in the address, with its notice, until you set that part or choose any traffic, but is never in a link that the page copies.
+
+### Back and Forward
+
+Changing the traffic by "Try", "Deal new traffic" or "Use this traffic" adds one step to Back. Back then reopens the flights, order and limit from just before that press, with the answer hidden and Undo empty, and Forward returns. Choosing the traffic that's already shown adds no step. Nor do moves, delays, limits, Undo or "Start over".
 
 ## What's proved
 
@@ -90,7 +94,7 @@ Custom traffic and links:
 - The link that's written for the page reads back as exactly its traffic, order and limit, with any parts that couldn't be used. Putting it in the address after each change is only tested.
 - Each usable part of a link opens with no notice, whatever the other two are. An unusable part gives its default, and a notice unless it's empty. For links that the page didn't write, two things are only tested: finding the parts, as when a key is repeated or in other capitals, and which spellings of custom flights are read.
 - A part has a notice only while its value can't be used and its default is in force. Setting the order or the limit clears just that part's notice, and choosing traffic clears them all.
-- Going Back or Forward to a link gives exactly what it holds, and changes nothing if the page already has that. Noticing that the address has changed is only tested.
+- Going Back or Forward to a link gives exactly what it holds, and changes nothing if the page already has that. Noticing that the address has changed is only tested, and so is which changes add a step to Back.
 
 **Where the proofs stop.** They cover the values that site/src/rules/ works out. Passing a click or a drag to those rules is only tested, and that includes finding which aircraft and which place it means. So is turning their answers into words and drawings, such as the verdicts and the notices.
 
@@ -101,6 +105,7 @@ The search is proved to end. It can't panic unless it runs out of stack, and nor
 - The numbers in the wake table.
 - That a link opens the flights that it always has. Tests spell out the three named kinds of traffic and three deals, and hold a hash of all 9,999 deals.
 - That the page shows what its address holds, with the notices, even after Back or Forward, and that a change moves neither the scroll nor the focus.
+- That Back and Forward give what you had at each change of traffic. They're compared with a plain list of pages, on generated steps of every kind.
 - That a press outside a list does the same with a row or card lifted as without. A test tries each kind of control both ways, and compares the scroll, the focus, the address and the figures.
 - The form's words and focus, and that flights which are already shown only close it.
 - The copied links. test/links.mjs drives Chromium itself to refuse the clipboard, serve the site from a folder, change the address 300 times in a burst, and delay everyone as far as they'll go.
@@ -127,7 +132,9 @@ The search is also compared with a slow model that tries every order.
 - The notices for a mistyped link stay at the top of the window, since a link may open at a figure, as in `?traffic=77.#race`. The 30 characters that they quote are Unicode code points.
 - The first of a repeated key counts whatever its capitals, so `?Traffic=night&traffic=club` opens Quiet night. While only `traffic` was read, it opened Flying club. Only a link that repeats the key in other capitals can open other flights than it did.
 - A change writes just the three parts, so it drops other keys and a `#figure`. Opening a link doesn't rewrite it.
-- Back or Forward to another order or limit of the same traffic, within one load of the page, keeps Undo and the answer. Across a delay the traffic differs, so they start afresh.
+- Back or Forward to another order or limit of the same traffic, within one load of the page, keeps Undo and the answer. Across a delay the traffic differs, so they start afresh. They also start afresh at any address from which you changed the traffic since the page was loaded, even if delays have made the flights the same again.
+- Back also returns to where the page was scrolled at that press, as it does after a link. It doesn't bring back a form that was never used.
+- "Try Morning rush" is a change of traffic whenever the title is another, even if custom flights match its own. It starts afresh, so it adds a step.
 - In a link, custom flights may have spaces around names and seconds, and leading zeros, as in the form.
 - Of two names that match, the form marks the lower. Once it's been refused, its marks follow the typing.
 - "Copied", or the link to copy by hand, goes when the traffic, the order or the limit changes.

@@ -62,6 +62,23 @@ await withTab(process.env.SITE, async tab => {
     await expectSoon(() => document.querySelector(".limits [aria-pressed=true]").textContent, "2");
   });
 
+  await test("Back gives the last of a burst of changes, though the traffic changed straight after", async () => {
+    await tab.visit("/");
+    await tab.run(async () => {
+      const limits = document.querySelectorAll(".limits button"), club = document.querySelectorAll(".exercises button")[1];
+      for (const button of [...Array.from({ length: 300 }, (_, i) => limits[i % 2]), limits[2], club, limits[4]]) {
+        button.click();
+        await new Promise(resolve => setTimeout(resolve));
+      }
+    });
+
+    await expectSoon(address, `${tab.origin}/?traffic=club&limit=4`);
+    await tab.run(() => history.back());
+    await expectSoon(address, `${tab.origin}/?traffic=morning&limit=2`);
+    await expectSoon(() => document.querySelector("#board h3").textContent, "Morning rush");
+    await expectSoon(() => document.querySelector(".limits [aria-pressed=true]").textContent, "2");
+  });
+
   await test("a burst of delays stops at 20:00, and Undo takes back every one", async () => {
     const press = (selector, times) => tab.run(async (selector, times) => {
       for (let i = 0; i < times; i++) {

@@ -15,6 +15,9 @@ live linked = Link.from_query(router.url.cut('#').0.cut('?').1 else "")
 
 var current = Puzzle(@linked)
 
+// The addresses from which the reader has gone on to other traffic.
+var left_behind = Set<Text>()
+
 // A view reads just the parts that it needs, so that a move doesn't work out the chart again.
 pub live scenario = @current.scenario
 pub live traffic = @current.traffic
@@ -29,14 +32,19 @@ pub live best = @current.best
 
 // Back and Forward can change the address without loading the page again.
 task follow_address {
-  restart on @linked
+  loop {
+    await Window.wait_for(["popstate"])
 
-  @current.follow(@linked)
+    // Comparing the traffic wouldn't do, since delays can make the new the same as the old.
+    if @left_behind.has(router.url) { @current = Puzzle(@linked) } else { @current.follow(@linked) }
+  }
 }
 
-fn rewrite_address() {
-  router.replace(safe_href("?{@current.link().query()}") else panic("a query is a safe link"))
+fn address() -> Href {
+  safe_href("?{@current.link().query()}") else panic("a query is a safe link")
 }
+
+fn rewrite_address() { router.replace(address()) }
 
 // Rows and cards are known by their aircraft's names, which last through a delay. Keyed by id, the
 // row that has the focus could turn into another aircraft's.
@@ -82,7 +90,11 @@ pub fn use_custom(custom: Custom) {
   if custom.traffic != @traffic { choose(:custom(custom)) }
 }
 
+// Undo can't take back new traffic, so it's a step for Back.
 pub fn choose(next: Scenario) {
+  is_new = next != @scenario
   @current.choose(next)
-  rewrite_address()
+  if not is_new { return rewrite_address() }
+  @left_behind.add(router.url)
+  router.step(address())
 }

@@ -37,6 +37,7 @@ test "however the reader gets to an address, the page shows the traffic that it 
   var at = 0, newest = 0
   for turn in 1..=40 {
     step = Step.all[rng.below(Step.all.size)]
+    title = tab.texts(css("#board h3"))
     match step {
       :try_morning => {
         tab.click(css(".exercises article:nth-child(1) button"))
@@ -64,6 +65,11 @@ test "however the reader gets to an address, the page shows the traffic that it 
       }
       :back | :forward => continue
       :reload => tab.reload()
+    }
+
+    if step is :try_morning | :try_club | :deal and tab.texts(css("#board h3")) != title {
+      at += 1
+      newest = at
     }
 
     expect (tab.texts(css("#board h3")), notices(tab)) == page_for(tab.address())
@@ -142,7 +148,9 @@ test "Back and Forward show their own order and limit" {
   expect shown(tab) == after
   tab.click("Try Quiet night")
   tab.back()
-  expect shown(tab) == before and tab.is_disabled(board_button("Undo"))
+  expect shown(tab) == after and tab.is_disabled(board_button("Undo"))
+  tab.back()
+  expect shown(tab) == before
 }
 
 test "Back from a delay starts afresh, and Forward opens the delayed flights" {

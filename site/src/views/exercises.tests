@@ -66,9 +66,11 @@ test "Back from a link to one figure shows the traffic that's in the address aga
   tab = open_tab("/?traffic=77")
   tab.visit("/?traffic=77#race")
   tab.click("Try Flying club")
-  tab.back()
-  expect tab.address() == "/?traffic=77"
-  expect tab.texts(css("#board h3")) == ["Random traffic 77"]
+  for address in ["/?traffic=77#race", "/?traffic=77"] {
+    tab.back()
+    expect tab.address() == address
+    expect tab.texts(css("#board h3")) == ["Random traffic 77"]
+  }
 }
 
 test "a link to one figure of the same traffic keeps the reader's work, and so does Back" {
