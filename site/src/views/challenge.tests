@@ -1,7 +1,7 @@
 import test_tabs { BrowserTab, css, open_blank_tab, open_tab, wait }
 
 import ../rules/helpers as rules_helpers { airline_word }
-import ./helpers { move_by_keys, names }
+import ./helpers { delay_button, move_by_keys, names }
 
 with test_tabs
 
@@ -146,4 +146,14 @@ test "the verdict follows new traffic, and any order that ties with the best is 
   expect verdict(tab) == fastest
   move_by_keys(tab, 2, 3)
   expect names(tab).starts_with("Owl Wren Heron") and verdict(tab) == fastest
+}
+
+test "the verdict doesn't say that the reader moved an aircraft that only ran late" {
+  tab = open_tab("/")
+  for _ in 0..2 { tab.click(delay_button("Condor")) }
+  expect verdict(tab) == "Promise broken. Condor is too far from its turn."
+  tab.visit("/?order=23145678")
+  expect verdict(tab) == "Promise broken. Condor is too far from its turn."
+  tab.visit("/?order=21345678&limit=0")
+  expect verdict(tab) == "Promise broken. Wren and Condor are too far from their turns."
 }
