@@ -1,3 +1,4 @@
+import random
 import test_tabs { BrowserTab, css, open_blank_tab, open_tab, wait }
 
 import ../rules/helpers as rules_helpers { airline_word }
@@ -156,4 +157,49 @@ test "the verdict doesn't say that the reader moved an aircraft that only ran la
   expect verdict(tab) == "Promise broken. Condor is too far from its turn."
   tab.visit("/?order=21345678&limit=0")
   expect verdict(tab) == "Promise broken. Wren and Condor are too far from their turns."
+}
+
+// Those who are further than `limit` from their turn, going by the timeline's own ready times.
+fn out_of_turn(tab: BrowserTab, limit: Int) -> List<Text> {
+  ready = tab.texts(css(".strip .ready")).map(time => time.pad_start(5, fill: '0'))
+  var found = List<Text>()
+  for place, name in tab.texts(css(".strip .who b")) {
+    turn = ready.count(time => time < ready[place])
+    if (place - turn).abs() > limit { found.push(name) }
+  }
+
+  found
+}
+
+// No delay can make two of these ready together, so ready times alone give the turns.
+const untied = "A.S.0-B.L.7-C.H.14-D.L.21-E.M.28-F.L.35-G.H.42-H.L.49"
+
+test "the verdict says only who is out of turn, whether moves, delays or a link led to it" {
+  set_time_limit(120s)
+  var rng = random.new(1), sizes = Set<Int>()
+  tab = open_tab("/")
+  for _ in 0..8 {
+    limit = rng.below(4)
+    tab.visit("/?traffic={untied}&limit={limit}")
+    for _ in 0..4 {
+      match rng.below(3) {
+        0 => move_by_keys(tab, 1 + rng.below(4), 1 + rng.below(4))
+        1 => tab.click(css("#board li:nth-child({1 + rng.below(8)}) .delay"))
+        else => tab.reload()
+      }
+
+      too_far = out_of_turn(tab, limit)
+      sizes.add(min(too_far.size, 3))
+      match too_far {
+        [] => expect not verdict(tab).contains("broken")
+        [one] => expect verdict(tab) == "Promise broken. {one} is too far from its turn."
+        else => {
+          (others, last) = (too_far[..too_far.size - 1].join(", "), too_far[too_far.size - 1])
+          expect verdict(tab) == "Promise broken. {others} and {last} are too far from their turns."
+        }
+      }
+    }
+  }
+
+  expect sizes.size == 4
 }
