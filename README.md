@@ -77,7 +77,7 @@ Whatever the reader does:
 - All landing times are for the traffic now chosen, and the best order is for the limit now chosen.
 - Choosing new traffic resets the order, empties Undo, hides the answer and keeps the limit. A change to the order, the limit or whether the answer shows leaves the other two alone.
 - A new deal never has the number of the one that it replaces.
-- For your order, or any that a held card could give, the verdict is "Promise broken" exactly when somebody has moved further than the limit, and it lists exactly those aircraft. It's "As fast as it gets" exactly when the limit is kept and no schedule within it finishes sooner.
+- For your order, or any that a held card could give, the verdict is "Promise broken" exactly when somebody is further from their turn than the limit, and it lists exactly those aircraft. It's "As fast as it gets" exactly when the limit is kept and no schedule within it finishes sooner.
 
 Delays:
 
@@ -107,6 +107,7 @@ The search is proved to end. It can't panic unless it runs out of stack, and nor
 - That the page shows what its address holds, with the notices, even after Back or Forward, and that a change moves neither the scroll nor the focus.
 - That Back and Forward give what you had at each change of traffic. They're compared with a plain list of pages, on generated steps of every kind.
 - That a press outside a list does the same with a row or card lifted as without. A test tries each kind of control both ways, and compares the scroll, the focus, the address and the figures.
+- The words of a broken promise. They're compared with the timeline's own ready times, after generated moves, delays and links.
 - The form's words and focus, and that flights which are already shown only close it.
 - The copied links. test/links.mjs drives Chromium itself to refuse the clipboard, serve the site from a folder, change the address 300 times in a burst, and delay everyone as far as they'll go.
 - That the widest names and the longest times can be read in every figure, from 320 to 1200 pixels wide. It's proved that a timeline's names are given the room that they ask for, but only tested that this is enough.
@@ -123,7 +124,7 @@ The search is also compared with a slow model that tries every order.
 - **Best** means that the last aircraft lands soonest. Ties go to the smallest worst setback, and then to the least total waiting. So any saving outweighs any setback: at `?traffic=4276` and a limit of 6, the best order saves 0:10 and sets somebody back by 7:10.
 - **Fairness** is measured by the worst setback, which is the most that any one aircraft lands later than under first come, first served.
 - **Lost to wake** is time when the runway is clear, a minute after a landing, and the next aircraft is ready but held. Time before it's ready is **idle**, which includes any before the first landing.
-- The limit binds the revealed order. The reader may break it, and is told who has moved too far.
+- The limit binds the revealed order. The reader may break it, and is told who is too far from their turn, in the same words whether a move, a delay or a link led to it.
 - In a tie after a delay, the one that **came first** is the one that was first just before that press. An aircraft that has already fallen behind another doesn't get its turn back when they draw level.
 - The limit counts places from first come, first served at the new ready times. So a delay can turn the verdict to "Promise broken", though the reader has moved nobody.
 - Taking back a delay discards an open form too, and doesn't bring back the notices.

@@ -61,7 +61,7 @@ view OrderSection() {
       "On a touch screen, rest a finger on a row to lift it. With a keyboard, go to a row’s handle, press Space, use the arrow keys, and press Space again."
     </p>
     <p>
-      "Once you have an order that you like, press “+0:30” to make somebody late, and see whether your order survives."
+      "Once you have an order that you like, press “+0:30” to make somebody late, and see whether your order survives. Turns go by ready time, so a late aircraft can lose its turn."
     </p>
     <p>
       "The runway is "
@@ -71,7 +71,7 @@ view OrderSection() {
     <p>
       "Keep an eye on the "
       <em>"worst setback"</em>
-      ". It’s the most time that any one aircraft loses because you changed the order. A faster runway can be good for nearly everyone, and still be hard on somebody."
+      ". It’s the most time that any one aircraft loses in your order, against first come, first served. A faster runway can be good for nearly everyone, and still be hard on somebody."
     </p>
   </section>
 }

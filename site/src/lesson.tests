@@ -96,7 +96,7 @@ test "every change rewrites the address, but a held row doesn't" {
   tab.visit("/?traffic=morning&order=23145678")
   expect names(tab).starts_with("Wren Finch Condor") and times(tab).starts_with("0:10 1:10 2:10")
   expect figures(tab).starts_with("11:00 ")
-  expect verdict_of(tab) == "Promise broken. You’ve moved Condor too far."
+  expect verdict_of(tab) == "Promise broken. Condor is too far from its turn."
   tab.click("2 places")
   expect tab.address() == "/?traffic=morning&order=23145678&limit=2"
   tab.click(board_button("Start over"))

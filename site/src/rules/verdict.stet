@@ -4,7 +4,7 @@ import ./order { Limit, Order, may_take }
 import ./puzzle { Puzzle }
 import ./schedule { Schedule }
 
-// `broken` holds those who have been moved too far.
+// `broken` holds those who are too far from their turns, after a move or a delay.
 pub type Verdict = broken(List<Landing>) | kept | fastest
 
 // `order` is the reader's, or the one that dropping a held card would give.

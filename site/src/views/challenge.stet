@@ -97,7 +97,12 @@ view Verdict(schedule: Schedule) {
     match lesson.verdict(schedule.order) {
       :broken(too_far) => {
         <b class="later">"Promise broken."</b>
-        " You’ve moved {name_list(too_far.map(landing => landing.flight.name))} too far."
+        " {name_list(too_far.map(landing => landing.flight.name))} "
+        if too_far.size == 1 {
+          "is too far from its turn."
+        } else {
+          "are too far from their turns."
+        }
       }
       :kept => {
         <b>"Promise kept."</b>

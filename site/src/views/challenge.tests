@@ -29,9 +29,9 @@ test "those who moved too far, in either direction, are named until the limit al
   move_by_keys(tab, 8, 5)
   expect tab.texts(css(".flight small"))
     == ["up 1", "up 1", "back 2, too far", "stays", "up 3, too far", "back 1", "back 1", "back 1"]
-  expect verdict(tab) == "Promise broken. You’ve moved Condor and Raven too far."
+  expect verdict(tab) == "Promise broken. Condor and Raven are too far from their turns."
   tab.click("2 places")
-  expect verdict(tab) == "Promise broken. You’ve moved Raven too far."
+  expect verdict(tab) == "Promise broken. Raven is too far from its turn."
   tab.click("3 places")
   expect verdict(tab) == "Promise kept. You finish at 9:20, and there’s a faster way."
 }
@@ -45,7 +45,7 @@ fn expect_condor_held_two_back(tab: BrowserTab) {
   expect cards(tab)[..4]
     == ["1 Wren up 1", "2 Finch up 1", "3 Condor back 2, too far", "4 Heron stays"]
   expect tab.texts(css(".flight.too-far b")) == ["Condor"]
-  expect verdict(tab) == "Promise broken. You’ve moved Condor too far."
+  expect verdict(tab) == "Promise broken. Condor is too far from its turn."
 }
 
 fn expect_nothing_moved(tab: BrowserTab) {
@@ -134,7 +134,7 @@ test "an order that's faster than the limit allows is a broken promise, and not 
   expect verdict(tab)
     == "As fast as it gets. You finish at 9:20, and no order within this limit beats that."
   tab.click("1 place")
-  expect verdict(tab) == "Promise broken. You’ve moved Gull and Finch too far."
+  expect verdict(tab) == "Promise broken. Gull and Finch are too far from their turns."
   expect tab.texts(css(".flight.too-far b")) == ["Gull", "Finch"]
   tab.click("3 places")
   expect verdict(tab) == "Promise kept. You finish at 9:20, and there’s a faster way."

@@ -105,7 +105,7 @@ test "an aircraft that loses its turn keeps its row, its place and the focus" {
 
   expect ready_times(tab) == "1:00 0:10 0:30 1:20 1:40 2:00 2:50 3:20"
   expect tab.texts(css(".flight small"))[..4] == ["up 2, too far", "back 1", "back 1", "stays"]
-  expect tab.texts(css(".verdict")) == ["Promise broken. You’ve moved Condor too far."]
+  expect tab.texts(css(".verdict")) == ["Promise broken. Condor is too far from its turn."]
   expect tab.address()
     == "/?traffic=Wren.L.10-Finch.L.30-Condor.S.60-Heron.H.80-Pipit.L.100-Gull.M.120-Stork.H.170-Raven.M.200&order=31245678"
   move_by_keys(tab, 1, 3)
@@ -133,8 +133,11 @@ test "a delay that would pass 20:00 changes nothing, and the page says why" {
   expect delay_limit(tab) == "" and tab.is_disabled(board_button("Undo"))
 }
 
-test "the essay invites a delay" {
-  expect open_tab("/").has_text(css("#board ~ p"), "see whether your order survives")
+test "the essay invites a delay, and says that it can cost a turn" {
+  expect open_tab("/").has_text(
+    css("#board ~ p"),
+    "see whether your order survives. Turns go by ready time, so a late aircraft can lose its turn.",
+  )
 }
 
 fn open_on_a_phone() -> BrowserTab {
