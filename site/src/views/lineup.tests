@@ -189,3 +189,28 @@ test "Escape and a drop still go back to the row, even after one was put back by
     expect 0.0 <= tab.bounding_box(handle("#board", place)).y < 650.0
   }
 }
+
+// Picks up a row or card, and holds it for two seconds at this height in the window.
+fn hold_at_edge(tab: BrowserTab, device: Device, item: Str, edge: F64) {
+  box = tab.bounding_box(item)
+  hold(tab, device, item, 20.0, 15.0)
+  wait(600ms)
+  move_to(tab, device, box.x + 20.0, edge)
+  wait(2s)
+}
+
+test "a row that's held at the window's edge is still in view when it's dropped" {
+  set_time_limit(120s)
+  (device, height) = each((Device.finger, 664), (Device.mouse, 650))
+  tab = open_with(device, height)
+  press(tab, device, "Skip to the runway ↓")
+  condor = css(".strip", showing: "Condor")
+  for (edge, place, time) in [(F64(height) - 2.0, 7, "10:10"), (2.0, 0, "0:00")] {
+    hold_at_edge(tab, device, condor, edge)
+    let_go(tab, device)
+    expect names(tab).split(' ').list()[place] == "Condor"
+    expect helpers.times(tab).split(' ').list()[place] == time
+    row = tab.bounding_box(css(".strips li", showing: "Condor"))
+    expect 0.0 <= row.y and row.y + row.height <= F64(height)
+  }
+}
