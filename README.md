@@ -20,7 +20,9 @@ It's a page with no server, written in Stet. Stet's pages are experimental, and 
 
 ### Lifting a row or card
 
-A click or tap on its handle lifts it, as Space does, and a click on the list then places it. You can scroll meanwhile. A click or tap outside the list puts it back, and otherwise does just what it would with nothing lifted, to the scroll and the focus too. Escape and a drop go back to the row.
+A click or tap on its handle lifts it, as Space does, and a click on the list then places it. You can scroll meanwhile. A click or tap outside the list puts it back, and otherwise does just what it would with nothing lifted, to the scroll and the focus too. Escape, and a drop by the keys, go back to the row.
+
+Dragging a row or card to the top or bottom edge of the window scrolls until that end of its list is in view, clear of any notices, and then stops. You can still scroll by hand.
 
 ### Running late
 
@@ -107,6 +109,7 @@ The search is proved to end. It can't panic unless it runs out of stack, and nor
 - That the page shows what its address holds, with the notices, even after Back or Forward, and that a change moves neither the scroll nor the focus.
 - That Back and Forward give what you had at each change of traffic. They're compared with a plain list of pages, on generated steps of every kind.
 - That a press outside a list does the same with a row or card lifted as without. A test tries each kind of control both ways, and compares the scroll, the focus, the address and the figures.
+- That a drag to the window's edge scrolls to the end of its list and no further, for rows and cards, by mouse and finger. test/holding.mjs checks in real time that no frame shows it further.
 - The words of a broken promise. They're compared with the timeline's own ready times, after generated moves, delays and links.
 - The form's words and focus, and that flights which are already shown only close it.
 - The copied links. test/links.mjs drives Chromium itself to refuse the clipboard, serve the site from a folder, change the address 300 times in a burst, and delay everyone as far as they'll go.
@@ -147,7 +150,7 @@ The search is also compared with a slow model that tries every order.
 - site/src/lesson.stet keeps the reader's `Puzzle` in step with the address, and site/src/app.stet has the essay.
 - site/src/views/ has the figures, with their styles and page tests beside them.
 - site/src/views/lineup.stet wraps extra/sortable's list, which has no setting for when it scrolls or takes the focus. It relies on how that list behaves in the browser, so watch lineup.tests after a change of toolchain.
-- test/ has the scripts that try high contrast and links.
+- test/ has the scripts that try high contrast, links and a held row.
 - proofs/found/ is written by `stet prove`, to save it a long search.
 
 It uses Stet's look and icons, extra/sortable for both lists that can be dragged, extra/data_table for both tables, and extra/undo. It leaves out widgets/tabs for the limit, which sets several figures and not one panel. It leaves out tooltips and toasts too, since a class that's watching a projector needs the numbers, verdicts and notices to stay in view. The traffic form isn't in widgets/dialog, so that the timeline and other traffic stay in reach, and isn't extra/data_table's grid, which checks one edit at a time and can't leave several wrong fields as they were typed.

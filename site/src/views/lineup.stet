@@ -1,6 +1,7 @@
 // The aircraft, as rows or cards to put in order. It's extra/sortable's list, kept from taking the
 // page away from the reader.
 import browser
+import page
 import extra/sortable
 
 import ../lesson
@@ -9,8 +10,15 @@ import ../rules/traffic { FlightId }
 // A press on a disabled button sends no click, and nor does a finger on a slider.
 const unclickable = ":disabled, [type=range]"
 
+// How many pixels are left beyond the list's end, when a drag has scrolled to it.
+const margin = 16.0
+
 pub view Lineup(board: sortable.board<FlightId, Text>, label: Str, row: view(FlightId), ...ul) {
+  var list: HTMLElement? = none
   var is_focus_elsewhere = false
+
+  // Where the page was scrolled to before this frame, which includes any scrolling by hand.
+  var settled = 0.0
 
   // It was lifted by a click, a tap or a key, and isn't being dragged.
   live is_left_lifted = board.holding is not none and not board.is_pressed
@@ -46,6 +54,22 @@ pub view Lineup(board: sortable.board<FlightId, Text>, label: Str, row: view(Fli
     put_back()
   }
 
+  // At each frame, the list scrolls the page toward an edge that a row is held at, without end.
+  // This takes back what goes past the list, before the frame is shown.
+  task stop_at_the_end_of_the_list {
+    run while board.is_pressed and @list is some(list)
+
+    @settled = window.scroll_y
+    window.on_scroll(_ => @settled = window.scroll_y)
+    loop {
+      _ = await Window.next_frame()
+      await next_draw()  // By now the list has had its turn.
+      (top_stop, bottom_stop) = scrolls_to_show_ends(list)
+      @settled = window.scroll_y.clamp(min(@settled, top_stop), max(@settled, bottom_stop))
+      if @settled != window.scroll_y { window.scroll_to(top: @settled, behavior: :instant) }
+    }
+  }
+
   <sortable.Column
     board={board}
     index={0}
@@ -53,9 +77,23 @@ pub view Lineup(board: sortable.board<FlightId, Text>, label: Str, row: view(Fli
     row={row}
     class.still={keep_still.running}
     inert={keep_still.running and @is_focus_elsewhere}
-    on.mount={listen(element)}
+    on.mount={
+      @list = element
+      listen(element)
+    }
     ...
   />
+}
+
+// Where the page is scrolled to when the list's top just shows, below any notices, and when its
+// bottom does.
+fn scrolls_to_show_ends(list: HTMLElement) -> (F64, F64) {
+  box = list.get_bounding_client_rect()
+  covered = page.rect(".notices")?.height else 0.0
+  (
+    window.scroll_y + box.top - margin - covered,
+    window.scroll_y + box.bottom + margin - F64(Window.size().1),
+  )
 }
 
 fn is_on(press: browser.PointerEvent, selector: Str) -> Bool {
