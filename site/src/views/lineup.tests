@@ -278,3 +278,26 @@ test "the wheel still scrolls past the list while a row is held, at the edge or 
   wait(1s)
   expect scrolled(tab) == start + turn and lifted(tab) == 1
 }
+
+// Lifts the first row, which is Condor's.
+fn lift_condor(tab: BrowserTab, device: Device, is_by_space: Bool) {
+  condor = handle("#board", 1)
+  if is_by_space { tab.press_in(condor, "space") } else { press(tab, device, condor) }
+  expect lifted(tab) == 1
+}
+
+test "a press on a dimmed button moves nobody and delays nobody, but one on a name places the row" {
+  set_time_limit(120s)
+  (device, is_by_space) = each((Device.mouse, false), (Device.mouse, true), (Device.finger, false))
+  tab = open_with(device, 700)
+  scroll_to(tab, css(".strips"))
+  lift_condor(tab, device, is_by_space)
+  press_at(tab, device, helpers.delay_button("Pipit"))
+  tab.press("escape")
+  expect names(tab) == first_come and tab.texts(css(".strip .ready"))[4] == "1:40"
+  expect tab.texts(css("#board h3")) == ["Morning rush"]
+  expect tab.is_disabled(helpers.board_button("Undo"))
+  lift_condor(tab, device, is_by_space)
+  press(tab, device, css(".strip .who b", text: "Pipit"))
+  expect names(tab) == "Wren Finch Heron Pipit Condor Gull Stork Raven"
+}
