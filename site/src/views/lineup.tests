@@ -301,3 +301,53 @@ test "a press on a dimmed button moves nobody and delays nobody, but one on a na
   press(tab, device, css(".strip .who b", text: "Pipit"))
   expect names(tab) == "Wren Finch Heron Pipit Condor Gull Stork Raven"
 }
+
+test "however a dimmed button is pressed, nothing changes, and the keys still drop the row" {
+  set_time_limit(120s)
+  device = each(Device.all)
+  var rng = random.new(1)
+
+  // The last two are dimmed anyway, since they can't be any later.
+  tab = open_with(
+    device,
+    700,
+    address: "/?traffic=A.S.0-B.L.9-C.H.9-D.L.40-E.M.70-F.L.99-G.H.1171-H.L.1200",
+  )
+  scroll_to(tab, css(".strips"))
+  for name in names(tab).split(' ') {
+    press(tab, device, handle("#board", 1 + rng.below(8)))
+    tab.press(if rng.below(2) == 0 { "up" } else { "down" })
+    wait(1s)
+    (before, held) = (situation(tab), tab.texts(css(".strip")).sorted())
+    button = helpers.delay_button(name)
+    for _ in 0..2 {
+      press_at(tab, device, button)
+      expect situation(tab) == before
+    }
+
+    // This press slips off the button, and ends on its row.
+    if device == :mouse {
+      box = tab.bounding_box(button)
+      hold(tab, device, css("html"), box.x + 5.0, scrolled(tab) + box.y + 5.0)
+      move_to(tab, device, box.x - 5.0, box.y + 5.0)
+      let_go(tab, device)
+      expect situation(tab) == before
+    }
+
+    tab.press("space")
+    wait(1s)
+    expect lifted(tab) == 0 and tab.texts(css(".strip")).sorted() == held
+  }
+}
+
+test "a drag may end over a dimmed button" {
+  device = each(Device.all)
+  tab = open_with(device, 700)
+  scroll_to(tab, css(".strips"))
+  box = tab.bounding_box(helpers.delay_button("Pipit"))
+  hold(tab, device, css(".strip", showing: "Condor"), 20.0, 30.0)
+  wait(600ms)
+  move_to(tab, device, box.x + box.width / 2.0, box.y + box.height / 2.0)
+  let_go(tab, device)
+  expect tab.address() == "/?traffic=morning&order=23451678"
+}
