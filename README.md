@@ -22,6 +22,8 @@ It's a page with no server, written in Stet. Stet's pages are experimental, and 
 
 A click or tap on its handle lifts it, as Space does, and a click on the list then places it. You can scroll meanwhile. A click or tap outside the list puts it back, and otherwise does just what it would with nothing lifted, to the scroll and the focus too. Escape, and a drop by the keys, go back to the row.
 
+While a row is lifted, the "+0:30" buttons are dimmed. A press on one moves nobody and delays nobody, and **the row stays lifted,** with the focus, so a second press does no harm either. A click elsewhere on a row places the lifted one there, and a drag may end over a button.
+
 Dragging a row or card to the top or bottom edge of the window scrolls until that end of its list is in view, clear of any notices, and then stops. You can still scroll by hand.
 
 ### Running late
@@ -116,7 +118,7 @@ The search is proved to end. It can't panic unless it runs out of stack, and nor
 - That the widest names and the longest times can be read in every figure, from 320 to 1200 pixels wide. It's proved that a timeline's names are given the room that they ask for, but only tested that this is enough.
 - How many orders a limit allows, and that nobody is moved when moving gains nothing at all.
 - Several Undos in a row. They're compared with a plain list, on generated moves and delays. Undo keeps the last 1,000 steps.
-- That a row's button delays its own aircraft by mouse, finger and keyboard, lifts nothing, keeps the focus and discards the form.
+- That a row's button delays its own aircraft by mouse, finger and keyboard, lifts nothing, keeps the focus and discards the form, and that a dimmed one changes nothing.
 - What the page draws and does, including that a held row or card shows what a drop gives, and changes nothing until then. Page tests read back its figures, lists and colors, measure its drawings against their axes, check that no timeline's labels overlap, and try dragging, Undo, interrupted gestures and small screens.
 - That high contrast (forced colors), light or dark, hides nothing, and that the chosen limit and pair are plain to see. Stet's page tests can't turn that mode on, so test/high-contrast.mjs drives Chromium itself and reads the pixels.
 
@@ -132,7 +134,6 @@ The search is also compared with a slow model that tries every order.
 - The limit counts places from first come, first served at the new ready times. So a delay can turn the verdict to "Promise broken", though the reader has moved nobody.
 - Taking back a delay discards an open form too, and doesn't bring back the notices.
 - A lifted row or card is also put back when the order or the traffic changes under it, as at a drop in the other list, or at Back.
-- While a row is lifted, the "+0:30" buttons are dimmed, since a click anywhere on the list is that row's new place.
 - The notices for a mistyped link stay at the top of the window, since a link may open at a figure, as in `?traffic=77.#race`. The 30 characters that they quote are Unicode code points.
 - The first of a repeated key counts whatever its capitals, so `?Traffic=night&traffic=club` opens Quiet night. While only `traffic` was read, it opened Flying club. Only a link that repeats the key in other capitals can open other flights than it did.
 - A change writes just the three parts, so it drops other keys and a `#figure`. Opening a link doesn't rewrite it.

@@ -27,10 +27,26 @@ pub view Lineup(board: sortable.board<FlightId, Text>, label: Str, row: view(Fli
   fn listen(list: HTMLElement) {
     window.on_click(click => hear_click(list, click), capture: true)
     window.on_pointerup(release => if is_on(release, unclickable) { put_back() }, capture: true)
+
+    // A press on a dimmed button leaves the focus on the handle, and is that button's click even if
+    // it slips off.
+    list.on_mousedown(press => if dimmed_at(press) is not none { press.prevent_default() })
+    list.on_pointerdown(
+      press => if dimmed_at(press) is some(button) { button.set_pointer_capture(press.pointer_id) },
+      capture: true,
+    )
+  }
+
+  fn dimmed_at(press: MouseEvent) -> Element? {
+    if @is_left_lifted { press.target_element?.closest("[aria-disabled=true]") } else { none }
   }
 
   fn hear_click(list: HTMLElement, click: browser.PointerEvent) {
-    if @is_left_lifted and not list.contains(click.target_element) { keep_still(list) }
+    if not @is_left_lifted { return }
+    if not list.contains(click.target_element) { return keep_still(list) }
+
+    // The list would take this as the row's new place.
+    if dimmed_at(click) is not none { click.stop_immediate_propagation() }
   }
 
   // A click outside the list is the only way to ask for this.

@@ -10,7 +10,7 @@ pub view Strip(landing: Landing, gap: Int, scale: Scale, is_any_lifted: Bool, on
   flight = landing.flight
   touchdown = scale.percent(landing.time)
 
-  // While a row is lifted, the list takes any click as that row's new place.
+  // A lifted row has to be placed or put back before anyone is delayed.
   is_off = is_any_lifted or not can_delay(flight)
 
   <div class="strip board-row">
