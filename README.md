@@ -98,7 +98,7 @@ Custom traffic and links:
 - The link that's written for the page reads back as exactly its traffic, order and limit, with any parts that couldn't be used. Putting it in the address after each change is only tested.
 - Each usable part of a link opens with no notice, whatever the other two are. An unusable part gives its default, and a notice unless it's empty. For links that the page didn't write, two things are only tested: finding the parts, as when a key is repeated or in other capitals, and which spellings of custom flights are read.
 - A part has a notice only while its value can't be used and its default is in force. Setting the order or the limit clears just that part's notice, and choosing traffic clears them all.
-- Going Back or Forward to a link gives exactly what it holds, and changes nothing if the page already has that. Noticing that the address has changed is only tested, and so is which changes add a step to Back.
+- Going Back or Forward to a link gives exactly what it holds, and if that's other traffic, the answer is hidden and Undo is empty. Noticing Back and Forward is only tested. So are which changes add a step, and starting afresh where the traffic is the same.
 
 **Where the proofs stop.** They cover the values that site/src/rules/ works out. Passing a click or a drag to those rules is only tested, and that includes finding which aircraft and which place it means. So is turning their answers into words and drawings, such as the verdicts and the notices.
 

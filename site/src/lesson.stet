@@ -1,4 +1,4 @@
-// The page's state. It's all in one Puzzle, whose claims hold whatever the reader does.
+// The page's state. What it shows is all in one Puzzle, whose claims hold whatever the reader does.
 import router
 import extra/sortable { Move }
 

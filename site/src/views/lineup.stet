@@ -26,7 +26,10 @@ pub view Lineup(board: sortable.board<FlightId, Text>, label: Str, row: view(Fli
   // The list starts to listen for clicks when a row is lifted, so this hears each one first.
   fn listen(list: HTMLElement) {
     window.on_click(click => hear_click(list, click), capture: true)
-    window.on_pointerup(release => if is_on(release, unclickable) { put_back() }, capture: true)
+    window.on_pointerup(
+      release => if part_at(release, unclickable) is not none { put_back() },
+      capture: true,
+    )
 
     // A press on a dimmed button leaves the focus on the handle, and is that button's click even if
     // it slips off.
@@ -38,7 +41,7 @@ pub view Lineup(board: sortable.board<FlightId, Text>, label: Str, row: view(Fli
   }
 
   fn dimmed_at(press: MouseEvent) -> Element? {
-    if @is_left_lifted { press.target_element?.closest("[aria-disabled=true]") } else { none }
+    if @is_left_lifted { part_at(press, "[aria-disabled=true]") } else { none }
   }
 
   fn hear_click(list: HTMLElement, click: browser.PointerEvent) {
@@ -112,6 +115,4 @@ fn scrolls_to_show_ends(list: HTMLElement) -> (F64, F64) {
   )
 }
 
-fn is_on(press: browser.PointerEvent, selector: Str) -> Bool {
-  press.target_element?.closest(selector) is not none
-}
+fn part_at(press: MouseEvent, selector: Str) -> Element? { press.target_element?.closest(selector) }
