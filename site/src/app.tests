@@ -2,7 +2,9 @@ import random
 import test_tabs { BrowserTab, css, open_blank_tab, open_tab, wait }
 
 import ./rules/helpers as rules_helpers { crowd_word }
-import ./views/helpers { board_button, delay_button, figures, move_by_keys, names }
+import ./views/helpers {
+  board_button, delay_button, figures, handle, limit_button, move_by_keys, names,
+}
 
 with test_tabs
 
@@ -41,7 +43,7 @@ test "a finger can move a row, and a touch that's interrupted moves nothing" {
 
 test "a row that's left lifted doesn't carry over into new traffic" {
   tab = open_tab("/")
-  tab.press_in(css("#board li:first-child .sortable-handle"), "space")
+  tab.press_in(handle("#board", 1), "space")
   tab.press("down")
   tab.click("Try Quiet night")
   expect names(tab) == "Owl Heron Wren Condor Raven Robin Stork Finch"
@@ -61,12 +63,12 @@ test "in either list, holding a row shows what a drop gives, and changes nothing
   var rng = random.new(1)
   tab = open_tab("/")
   for _ in 0..16 {
-    tab.click(css(".limits button:nth-child({1 + rng.below(8)})"))
+    tab.click(limit_button(rng.below(8)))
     (before, elsewhere) = (readings(tab, figure), readings(tab, other))
     could_undo = tab.is_enabled(board_button("Undo"))
     (from, to) = (1 + rng.below(8), 1 + rng.below(8))
     for last_key in ["escape", "space"] {
-      tab.press_in(css("{figure} li:nth-child({from}) .sortable-handle"), "space")
+      tab.press_in(handle(figure, from), "space")
       for _ in 0..(to - from).abs() {
         tab.press(if to < from { earlier } else { later })
       }

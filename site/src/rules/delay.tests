@@ -1,14 +1,14 @@
 import ./helpers { airline_word, order_of }
 import ./scenario { Scenario, deal_count }
 
-fn opened_by(word: Str) -> Traffic {
+fn traffic_from(word: Str) -> Traffic {
   (Scenario.from_word(word) else panic("no such traffic")).traffic()
 }
 
 // The first four aircraft under first come, first served, and then in the reader's order, which
 // begins as N45X, UAE7, DAL9, BAW12.
 fn after_delaying(name: Str) -> Text {
-  traffic = opened_by(airline_word)
+  traffic = traffic_from(airline_word)
   late = traffic.id_of(name) else panic("no such flight")
   (custom, order) = delayed(traffic, order_of([2, 0, 3, 1, 4, 5, 6, 7]), late)
   arrivals = custom.traffic.flights[..4].map(flight => "{flight.name} {flight.ready}")
@@ -23,7 +23,7 @@ test after_delaying {
 }
 
 test "an aircraft can fall behind all the others at once" {
-  traffic = opened_by("A.L.0-B.L.0-C.L.0-D.L.0-E.L.0-F.L.0-G.L.0-H.L.29")
+  traffic = traffic_from("A.L.0-B.L.0-C.L.0-D.L.0-E.L.0-F.L.0-G.L.0-H.L.29")
   (custom, order) = delayed(traffic, Order.first_come(), 0)
   expect custom.word() == "B.L.0-C.L.0-D.L.0-E.L.0-F.L.0-G.L.0-H.L.29-A.L.30"
   expect order.ids == [7, 0, 1, 2, 3, 4, 5, 6]

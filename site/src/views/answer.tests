@@ -1,6 +1,6 @@
 import test_tabs { BrowserTab, css, open_tab, wait }
 
-import ./helpers { board_button, moments, move_by_keys, names, spans }
+import ./helpers { board_button, first_come, moments, move_by_keys, names, score, spans }
 
 with test_tabs
 
@@ -27,7 +27,7 @@ test "the answer stays hidden until it's asked for, and leaves the reader's orde
 
 test "the answer says who gains and who waits" {
   tab = revealed()
-  expect tab.texts(css("#answer .score dd")).join(", ")
+  expect score(tab, figure: "#answer")
     == "10:00, 3:00 sooner, 2:50, 3:10 less, 0:10, 0:10 more, 32:30, 13:40 less, 1:10, Condor"
   expect tab.is_visible(
     "Landing sooner: Wren, Heron, Pipit, Gull, Raven and Stork. Waiting longer: Condor and Finch."
@@ -91,7 +91,7 @@ test "the answer can be copied to the timeline, and that can be undone" {
   expect names(tab) == "Wren Condor Heron Finch Pipit Gull Raven Stork"
   expect tab.is_disabled("This is your order")
   tab.click(board_button("Undo"))
-  expect names(tab) == "Condor Wren Finch Heron Pipit Gull Stork Raven"
+  expect names(tab) == first_come
 }
 
 test "both runways, the threads and the bars are drawn to scale" {

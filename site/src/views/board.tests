@@ -1,12 +1,8 @@
 import test_tabs { BrowserTab, css, open_tab, wait }
 import ../rules/helpers as rules_helpers { airline_word }
-import ./helpers { board_button, move_by_keys, names, times }
+import ./helpers { board_button, first_come, moments, move_by_keys, names, score, spans, times }
 
 with test_tabs
-
-const first_come = "Condor Wren Finch Heron Pipit Gull Stork Raven"
-
-fn score(tab: BrowserTab) -> Text { tab.texts(css("#board .score dd")).join(", ") }
 
 test "the timeline starts as first come, first served" {
   tab = open_tab("/")
@@ -27,11 +23,10 @@ test "each row shows its own ready time in figures" {
 
 test "each mark is drawn under its time on the axis" {
   tab = open_tab("/")
-  expect helpers.moments(tab, "#board", ".aircraft") == [0, 240, 300, 360, 540, 600, 660, 780]
-  expect helpers.spans(tab, "#board", ".lane .waiting")[..3] == [(10, 240), (30, 300), (80, 360)]
-  expect helpers.spans(tab, "#board", ".lane .trail") == [(0, 240), (360, 540), (660, 780)]
-  expect helpers.spans(tab, "#board", ".runway-bar .use-wake")
-    == [(60, 240), (420, 540), (720, 780)]
+  expect moments(tab, "#board", ".aircraft") == [0, 240, 300, 360, 540, 600, 660, 780]
+  expect spans(tab, "#board", ".lane .waiting")[..3] == [(10, 240), (30, 300), (80, 360)]
+  expect spans(tab, "#board", ".lane .trail") == [(0, 240), (360, 540), (660, 780)]
+  expect spans(tab, "#board", ".runway-bar .use-wake") == [(60, 240), (420, 540), (720, 780)]
 }
 
 test "one move changes the times all down the line" {
@@ -52,8 +47,8 @@ test "a bad order is shown as one, and the axis grows to hold it" {
     == "15:20, 2:20 later, 5:00, 1:00 less, 3:20, 3:20 more, 66:50, 20:40 more, 4:20, 7 aircraft"
   wait(1s)
   expect tab.texts(css("#board .axis span")).last() == "16:00"
-  expect helpers.moments(tab, "#board", ".aircraft") == [200, 260, 500, 560, 620, 800, 860, 920]
-  expect helpers.spans(tab, "#board", ".runway-bar .use-idle") == [(0, 200)]
+  expect moments(tab, "#board", ".aircraft") == [200, 260, 500, 560, 620, 800, 860, 920]
+  expect spans(tab, "#board", ".runway-bar .use-idle") == [(0, 200)]
 }
 
 test "gains and losses are colored by time, so Stork gains though it moves back" {

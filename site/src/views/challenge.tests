@@ -2,11 +2,9 @@ import random
 import test_tabs { BrowserTab, css, open_blank_tab, open_tab, wait }
 
 import ../rules/helpers as rules_helpers { airline_word }
-import ./helpers { delay_button, move_by_keys, names }
+import ./helpers { delay_button, handle, move_by_keys, names, verdict }
 
 with test_tabs
-
-fn verdict(tab: BrowserTab) -> Text { tab.texts(css(".verdict")).join("") }
 
 test "the limit says how many orders it leaves" {
   tab = open_tab("/")
@@ -56,7 +54,7 @@ fn expect_nothing_moved(tab: BrowserTab) {
 
 test "a card that's held by the keys says what dropping it would do, until Escape" {
   tab = open_tab("/")
-  tab.press_in(css("#challenge li:first-child .sortable-handle"), "space")
+  tab.press_in(handle("#challenge", 1), "space")
   tab.press("right")
   tab.press("right")
   expect_condor_held_two_back(tab)
@@ -115,7 +113,7 @@ test "three swaps of the cards find the best order, and the timeline follows" {
   tab = open_tab("/")
   expect verdict(tab) == "Promise kept. You finish at 13:00, and there’s a faster way."
   for place in [1, 3, 7] {
-    tab.press_in(css("#challenge li:nth-child({place}) .sortable-handle"), "space")
+    tab.press_in(handle("#challenge", place), "space")
     tab.press("right")
     tab.press("space")
   }

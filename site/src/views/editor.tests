@@ -1,11 +1,9 @@
 import test_tabs { BrowserTab, css, open_tab }
 
 import ../rules/helpers as rules_helpers { airline_word }
-import ./helpers { board_button, figures, move_by_keys, names, notice_of, notices, times }
+import ./helpers { board_button, figures, move_by_keys, names, notice_of, notices, times, title }
 
 with test_tabs
-
-fn title(tab: BrowserTab) -> Text { tab.texts(css("#board h3")).join("") }
 
 fn is_open(tab: BrowserTab) -> Bool { tab.is_visible("Use this traffic") }
 

@@ -1,7 +1,7 @@
 import clock { FakeRandom }
 import test_tabs { css, open_tab }
 
-import ./helpers { board_button, delay_button, figures, move_by_keys, names }
+import ./helpers { board_button, delay_button, figures, move_by_keys, names, title }
 
 with test_tabs
 
@@ -49,7 +49,7 @@ test "a link to random traffic gives someone else the same aircraft" {
 
 test "a link on a handout opens the flights that it always has" {
   tab = open_tab("/?traffic=77")
-  expect tab.texts(css("#board h3")) == ["Random traffic 77"]
+  expect title(tab) == "Random traffic 77"
   expect names(tab) == "Raven Robin Heron Pelican Pipit Owl Wren Condor"
   expect tab.texts(css(".strip .who small")).join(" ")
     == "Medium Light Heavy Super Light Medium Light Super"
@@ -59,7 +59,7 @@ test "a link on a handout opens the flights that it always has" {
 }
 
 test "a mistyped link opens the morning rush" {
-  expect open_tab("/?traffic=99999").texts(css("#board h3")) == ["Morning rush"]
+  expect title(open_tab("/?traffic=99999")) == "Morning rush"
 }
 
 test "Back from a link to one figure shows the traffic that's in the address again" {
@@ -69,7 +69,7 @@ test "Back from a link to one figure shows the traffic that's in the address aga
   for address in ["/?traffic=77#race", "/?traffic=77"] {
     tab.back()
     expect tab.address() == address
-    expect tab.texts(css("#board h3")) == ["Random traffic 77"]
+    expect title(tab) == "Random traffic 77"
   }
 }
 
@@ -106,16 +106,16 @@ test "Back from a deal gives the flights, order and limit from before it, and Fo
   tab.click("Reveal the best order")
   tab.click("Deal new traffic")
   tab.click("4 places")
-  dealt = tab.texts(css("#board h3, .strip"))
+  dealt = (title(tab), tab.texts(css(".strip")))
   tab.back()
-  expect tab.texts(css("#board h3")) == ["Custom traffic"]
+  expect title(tab) == "Custom traffic"
   expect names(tab) == "N1 BAW12 DLH4 N2 UAE7 EZY9 N3 AFR3"
   expect tab.is_visible("Nobody moves more than 2 places")
   shown = tab.texts(css("#board .score .figure"))
   expect (shown[0], shown[3]) == ("10:40", "29:00")
   expect tab.is_visible("Reveal the best order") and tab.is_disabled(board_button("Undo"))
   tab.forward()
-  expect tab.texts(css("#board h3, .strip")) == dealt
+  expect (title(tab), tab.texts(css(".strip"))) == dealt
   expect tab.is_visible("Nobody moves more than 4 places")
 }
 
@@ -128,10 +128,10 @@ test "each change of traffic is one step for Back, and nothing else is" {
   move_by_keys(tab, 1, 2)
   tab.click("Try Quiet night")
   tab.back()
-  expect tab.texts(css("#board h3")) == ["Flying club"]
+  expect title(tab) == "Flying club"
   expect names(tab) == "Wren Condor Gull Finch Pipit Raven Heron Robin"
   tab.back()
-  expect tab.texts(css("#board h3")) == ["Custom traffic"]
+  expect title(tab) == "Custom traffic"
   expect tab.texts(css(".strip .ready"))[2] == "1:00" and figures(tab).ends_with(" 45:40 0:00")
   tab.back()
   expect tab.address() == "/?traffic=77"

@@ -1,4 +1,12 @@
+// How the page tests find the page's controls, and read back what it shows.
 import test_tabs { BrowserTab, css }
+
+// What `names` gives when Morning rush is opened.
+pub const first_come = "Condor Wren Finch Heron Pipit Gull Stork Raven"
+
+pub fn title(tab: BrowserTab) -> Text { tab.texts(css("#board h3")).join("") }
+
+pub fn verdict(tab: BrowserTab) -> Text { tab.texts(css(".verdict")).join("") }
 
 // The reader's order, as the timeline lists it.
 pub fn names(tab: BrowserTab) -> Text { tab.texts(css(".strip .who b")).join(" ") }
@@ -7,18 +15,35 @@ pub fn times(tab: BrowserTab) -> Text {
   tab.texts(css(".strip .when b")).join(" ").replace("Lands at ", "")
 }
 
+pub fn ready_times(tab: BrowserTab) -> Text { tab.texts(css(".strip .ready")).join(" ") }
+
 // The last landing, the time lost to wake, the idle time, the total waiting and the worst setback.
 pub fn figures(tab: BrowserTab, figure: Str = "#board") -> Text {
   tab.texts(css("{figure} .score .figure")).join(" ")
 }
 
+// Those figures, each followed by the words under it.
+pub fn score(tab: BrowserTab, figure: Str = "#board") -> Text {
+  tab.texts(css("{figure} .score dd")).join(", ")
+}
+
+// How many rows and cards are lifted.
+pub fn lifted(tab: BrowserTab) -> Int { tab.count(css(".lifted")) }
+
 pub fn board_button(text: Str) -> Text { css("#board button", text: text) }
 
 pub fn delay_button(name: Str) -> Text { "Delay {name} by 0:30" }
 
-// Places are counted from 1 here, as they are on the page.
+pub fn limit_button(limit: Int) -> Text { css(".limits button:nth-child({limit + 1})") }
+
+// The rows are in "#board", and the cards in "#challenge". Places are counted from 1, as they are
+// on the page.
+pub fn handle(figure: Str, place: Int) -> Text {
+  css("{figure} .sortable-row:nth-child({place}) .sortable-handle")
+}
+
 pub fn move_by_keys(tab: BrowserTab, from: Int, to: Int) {
-  tab.press_in(css("#board li:nth-child({from}) .sortable-handle"), "space")
+  tab.press_in(handle("#board", from), "space")
   for _ in 0..(to - from).abs() {
     tab.press(if to < from { "up" } else { "down" })
   }

@@ -1,11 +1,9 @@
 import random
 import test_tabs { BrowserTab, css, open_blank_tab, wait }
 
-import ./helpers { names }
+import ./helpers { board_button, delay_button, first_come, handle, lifted, names, times, title }
 
 with test_tabs
-
-const first_come = "Condor Wren Finch Heron Pipit Gull Stork Raven"
 
 type Device = mouse | finger
 
@@ -47,12 +45,6 @@ fn let_go(tab: BrowserTab, device: Device) {
   if device == :finger { tab.finger_up() } else { tab.pointer_up() }
   wait(100ms)
 }
-
-fn handle(figure: Str, place: Int) -> Text {
-  css("{figure} .sortable-row:nth-child({place}) .sortable-handle")
-}
-
-fn lifted(tab: BrowserTab) -> Int { tab.count(css(".lifted")) }
 
 fn scrolled(tab: BrowserTab) -> F64 { -tab.bounding_box(css("html")).y }
 
@@ -130,7 +122,7 @@ test "any press outside a list does just what it does when nothing is lifted" {
 
   var rng = random.new(1), targets = outside_both_lists.map(selector => css(selector))
   targets.extend([handle(other, 2), css("{other} li:nth-child(3) > div")])
-  if other == "#board" { targets.push(helpers.delay_button("Pipit")) }
+  if other == "#board" { targets.push(delay_button("Pipit")) }
 
   for target in targets {
     (place, steps, y) = (1 + rng.below(5), rng.below(4), F64(20 + rng.below(500)))
@@ -209,7 +201,7 @@ test "a row that's held at the window's edge is still in view when it's dropped"
     hold_at_edge(tab, device, condor, edge)
     let_go(tab, device)
     expect names(tab).split(' ').list()[place] == "Condor"
-    expect helpers.times(tab).split(' ').list()[place] == time
+    expect times(tab).split(' ').list()[place] == time
     row = tab.bounding_box(css(".strips li", showing: "Condor"))
     expect 0.0 <= row.y and row.y + row.height <= F64(height)
   }
@@ -292,11 +284,11 @@ test "a press on a dimmed button moves nobody and delays nobody, but one on a na
   tab = open_with(device, 700)
   scroll_to(tab, css(".strips"))
   lift_condor(tab, device, is_by_space)
-  press_at(tab, device, helpers.delay_button("Pipit"))
+  press_at(tab, device, delay_button("Pipit"))
   tab.press("escape")
   expect names(tab) == first_come and tab.texts(css(".strip .ready"))[4] == "1:40"
-  expect tab.texts(css("#board h3")) == ["Morning rush"]
-  expect tab.is_disabled(helpers.board_button("Undo"))
+  expect title(tab) == "Morning rush"
+  expect tab.is_disabled(board_button("Undo"))
   lift_condor(tab, device, is_by_space)
   press(tab, device, css(".strip .who b", text: "Pipit"))
   expect names(tab) == "Wren Finch Heron Pipit Condor Gull Stork Raven"
@@ -319,7 +311,7 @@ test "however a dimmed button is pressed, nothing changes, and the keys still dr
     tab.press(if rng.below(2) == 0 { "up" } else { "down" })
     wait(1s)
     (before, held) = (situation(tab), tab.texts(css(".strip")).sorted())
-    button = helpers.delay_button(name)
+    button = delay_button(name)
     for _ in 0..2 {
       press_at(tab, device, button)
       expect situation(tab) == before
@@ -344,7 +336,7 @@ test "a drag may end over a dimmed button" {
   device = each(Device.all)
   tab = open_with(device, 700)
   scroll_to(tab, css(".strips"))
-  box = tab.bounding_box(helpers.delay_button("Pipit"))
+  box = tab.bounding_box(delay_button("Pipit"))
   hold(tab, device, css(".strip", showing: "Condor"), 20.0, 30.0)
   wait(600ms)
   move_to(tab, device, box.x + box.width / 2.0, box.y + box.height / 2.0)

@@ -1,7 +1,7 @@
 import test_tabs { BrowserTab, css, open_blank_tab, open_tab, wait }
 
 import ../rules/helpers as rules_helpers { airline_word }
-import ./helpers { figures, move_by_keys, names, notice_of, notices }
+import ./helpers { figures, move_by_keys, names, notice_of, notices, title }
 
 with test_tabs
 
@@ -11,7 +11,7 @@ fn is_in_view(tab: BrowserTab, width: Int) -> Bool {
 }
 
 test "a link that names traffic, or leaves it out, gets no notice" {
-  (address, title) = each(
+  (address, expected) = each(
     ("/?traffic=Club", "Flying club"),
     ("/?Traffic=club", "Flying club"),
     ("/?traffic=CLUB", "Flying club"),
@@ -24,14 +24,14 @@ test "a link that names traffic, or leaves it out, gets no notice" {
   )
 
   tab = open_tab(address)
-  expect tab.texts(css("#board h3")) == [title] and notices(tab) == []
+  expect title(tab) == expected and notices(tab) == []
 }
 
 test "a mistyped link says so, until the reader chooses traffic" {
   set_time_limit(120s)
   value = each("77.", "0", "10000")
   tab = open_tab("/?traffic={value}")
-  expect tab.texts(css("#board h3")) == ["Morning rush"]
+  expect title(tab) == "Morning rush"
   expect notices(tab) == [notice_of(value)]
   move_by_keys(tab, 1, 2)
   tab.click("3 places")
@@ -44,7 +44,7 @@ test "a mistyped link says so, until the reader chooses traffic" {
 test "custom traffic that breaks a rule gets the notice" {
   last_flight = each("", "-N8.X.245", "-N8.L.1201", "-uae7.L.245")
   tab = open_tab("/?traffic={airline_word.replace("-N8.L.245", last_flight)}")
-  expect tab.texts(css("#board h3")) == ["Morning rush"]
+  expect title(tab) == "Morning rush"
   expect notices(tab) == [notice_of("UAE7.S.30-BAW12.H.30-N45X.L.65…")]
 }
 

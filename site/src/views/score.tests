@@ -1,7 +1,7 @@
 import random
 import test_tabs { BrowserTab, css, open_blank_tab, open_tab }
 
-import ./helpers { move_by_keys }
+import ./helpers { handle, limit_button, move_by_keys }
 
 with test_tabs
 
@@ -41,14 +41,14 @@ fn seconds(time: Str) -> Int {
 }
 
 // The time that's shown under a label, if there's such a figure.
-fn shown(tab: BrowserTab, figure: Str, label: Str) -> Int? {
+fn seconds_under(tab: BrowserTab, figure: Str, label: Str) -> Int? {
   at = try tab.texts(css("{figure} .score dt")).find(label)
   seconds(tab.texts(css("{figure} .score .figure"))[at])
 }
 
 fn expect_to_add_up(tab: BrowserTab, figure: Str) {
-  parts = ["Lost to wake", "Idle"].filter_map(label => shown(tab, figure, label))
-  expect shown(tab, figure, "Last landing") == 420 + parts.sum()
+  parts = ["Lost to wake", "Idle"].filter_map(label => seconds_under(tab, figure, label))
+  expect seconds_under(tab, figure, "Last landing") == 420 + parts.sum()
 }
 
 test "the last landing is 7:00 plus the time lost to wake plus the idle time, even during a move" {
@@ -57,9 +57,9 @@ test "the last landing is 7:00 plus the time lost to wake plus the idle time, ev
   tab.click("Reveal the best order")
   var rng = random.new(1)
   for limit in 0..8 {
-    tab.click(css(".limits button:nth-child({limit + 1})"))
+    tab.click(limit_button(limit))
     expect_to_add_up(tab, "#answer")
-    tab.press_in(css("#board li:nth-child({2 + rng.below(7)}) .sortable-handle"), "space")
+    tab.press_in(handle("#board", 2 + rng.below(7)), "space")
     for key in List.filled(1 + rng.below(4), Text("up")) + ["space"] {
       tab.press(key)
       expect_to_add_up(tab, "#board")

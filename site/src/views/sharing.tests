@@ -1,4 +1,4 @@
-import test_tabs { BrowserTab, css, open_tab }
+import test_tabs { BrowserTab, open_tab }
 
 import ../rules/helpers as rules_helpers { airline_word }
 import ./helpers { move_by_keys }

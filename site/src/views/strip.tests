@@ -1,14 +1,11 @@
 import test_tabs { BrowserTab, css, open_blank_tab, open_tab, wait }
 
-import ./helpers { board_button, delay_button, figures, move_by_keys, names, notices, times }
+import ./helpers {
+  board_button, delay_button, figures, first_come, handle, lifted, move_by_keys, names, notices,
+  ready_times, times, title, verdict,
+}
 
 with test_tabs
-
-const first_come = "Condor Wren Finch Heron Pipit Gull Stork Raven"
-
-fn title(tab: BrowserTab) -> Text { tab.texts(css("#board h3")).join("") }
-
-fn ready_times(tab: BrowserTab) -> Text { tab.texts(css(".strip .ready")).join(" ") }
 
 test "a delay makes one aircraft ready later, and Undo brings back the traffic" {
   tab = open_tab("/")
@@ -35,8 +32,7 @@ test "a delay keeps the order, the limit and the answer, and works them all out 
   expect times(tab) == "0:30 2:50 4:30 5:30 6:30 7:30 8:30 9:30"
   expect ready_times(tab).starts_with("0:30 0:50 0:30")
   expect tab.texts(css(".flight small"))[0] == "stays"
-  expect tab.texts(css(".verdict"))
-    == ["Promise kept. You finish at 9:30, and there’s a faster way."]
+  expect verdict(tab) == "Promise kept. You finish at 9:30, and there’s a faster way."
   expect tab.is_visible("The best order within 2 places")
   expect tab.texts(css(".outcomes .who b"))[0] == "Wren"
   best = tab.texts(css("#answer .figure"))
@@ -45,15 +41,15 @@ test "a delay keeps the order, the limit and the answer, and works them all out 
 
 test "Enter and Space both delay, lift nothing, and leave the focus on the button" {
   tab = open_tab("/?traffic=night")
-  handle = css("#board li:nth-child(6) .sortable-handle")
-  tab.press_in(handle, "tab")
+  robin = handle("#board", 6)
+  tab.press_in(robin, "tab")
   tab.press("enter")
   expect times(tab).ends_with(" 10:30 11:30 14:40") and figures(tab).starts_with("14:40 ")
   tab.press("space")
   expect times(tab).ends_with(" 11:00 12:00 15:00") and figures(tab) == "15:00 0:50 7:10 1:20 0:00"
-  expect tab.count(css(".lifted")) == 0 and tab.is_focused(delay_button("Robin"))
-  tab.press_in(handle, "space")
-  expect tab.count(css(".lifted")) == 1
+  expect lifted(tab) == 0 and tab.is_focused(delay_button("Robin"))
+  tab.press_in(robin, "space")
+  expect lifted(tab) == 1
 }
 
 test "Undo takes back delays and moves alike, and Start over resets only the order" {
@@ -105,7 +101,7 @@ test "an aircraft that loses its turn keeps its row, its place and the focus" {
 
   expect ready_times(tab) == "1:00 0:10 0:30 1:20 1:40 2:00 2:50 3:20"
   expect tab.texts(css(".flight small"))[..4] == ["up 2, too far", "back 1", "back 1", "stays"]
-  expect tab.texts(css(".verdict")) == ["Promise broken. Condor is too far from its turn."]
+  expect verdict(tab) == "Promise broken. Condor is too far from its turn."
   expect tab.address()
     == "/?traffic=Wren.L.10-Finch.L.30-Condor.S.60-Heron.H.80-Pipit.L.100-Gull.M.120-Stork.H.170-Raven.M.200&order=31245678"
   move_by_keys(tab, 1, 3)
@@ -158,7 +154,7 @@ test "a tap delays, and a resting finger lifts the row from anywhere but the but
   for part in [".delay", ".ready", ".who", ".lane", ".when"] {
     tab.finger_down(css("#board li:nth-child(6) {part}"), 12.0, 10.0)
     wait(600ms)
-    expect (part, tab.count(css(".lifted"))) == (part, if part == ".delay" { 0 } else { 1 })
+    expect (part, lifted(tab)) == (part, if part == ".delay" { 0 } else { 1 })
     tab.cancel_touch()
     wait(400ms)
   }
@@ -171,7 +167,7 @@ test "a mouse that drags from the button lifts nothing, and a double click delay
   tab.pointer_down()
   tab.point_at(css(".strips"), 300.0, 120.0)
   wait(1s)
-  expect tab.count(css(".lifted")) == 0
+  expect lifted(tab) == 0
   tab.pointer_up()
   expect names(tab) == first_come and title(tab) == "Morning rush"
   tab.double_click(delay_button("Condor"))
@@ -180,7 +176,7 @@ test "a mouse that drags from the button lifts nothing, and a double click delay
 
 test "while a row is lifted the buttons are off, and Tab puts the row back" {
   tab = open_tab("/")
-  tab.press_in(css("#board li:first-child .sortable-handle"), "space")
+  tab.press_in(handle("#board", 1), "space")
   tab.press("down")
   expect tab.count(css(".delay[aria-disabled=true]")) == 8
   tab.press("tab")
@@ -191,11 +187,11 @@ test "while a row is lifted the buttons are off, and Tab puts the row back" {
 test "a card that's left lifted isn't moved by a delay" {
   tab = open_tab("/")
   tab.resize(1280, 4000)
-  tab.press_in(css("#challenge li:first-child .sortable-handle"), "space")
+  tab.press_in(handle("#challenge", 1), "space")
   tab.press("right")
   tab.click(delay_button("Pipit"))
   expect names(tab) == first_come and ready_times(tab) == "0:00 0:10 0:30 1:20 2:10 2:00 2:50 3:20"
-  expect tab.count(css(".lifted")) == 0
+  expect lifted(tab) == 0
 }
 
 test "taking back a delay during a drag leaves the same aircraft in hand" {
@@ -228,7 +224,7 @@ test "a lifted row's aircraft can vanish with its traffic, and the buttons still
   tab = open_tab("/?traffic=night")
   tab.visit("/?traffic=night#board")
   tab.click("Try Morning rush")
-  tab.press_in(css("#board li:nth-child(5) .sortable-handle"), "space")
+  tab.press_in(handle("#board", 5), "space")
   tab.press("down")
   tab.back()
   wait(1s)

@@ -2,7 +2,10 @@ import random
 import test_tabs { BrowserTab, css, open_blank_tab, open_tab, wait }
 
 import ./rules/helpers as rules_helpers { airline_word }
-import ./views/helpers { board_button, figures, move_by_keys, names, notice_of, notices, times }
+import ./views/helpers {
+  board_button, figures, handle, lifted, limit_button, move_by_keys, names, notice_of, notices,
+  times, title, verdict,
+}
 
 with test_tabs
 
@@ -17,13 +20,13 @@ type Step =
   | forward
   | reload
 
-// The heading and the notices that belong with an address.
-fn page_for(address: Str) -> (List<Text>, List<Text>) {
+// The title and the notices that belong with an address.
+fn page_for(address: Str) -> (Text, List<Text>) {
   match address.cut('#').0.cut('=').1 {
-    none | some("morning") => (["Morning rush"], [])
-    some("club") => (["Flying club"], [])
-    some(typo) if typo.ends_with(".") => (["Morning rush"], [notice_of(typo)])
-    some(deal) => (["Random traffic {deal}"], [])
+    none | some("morning") => ("Morning rush", [])
+    some("club") => ("Flying club", [])
+    some(typo) if typo.ends_with(".") => ("Morning rush", [notice_of(typo)])
+    some(deal) => ("Random traffic {deal}", [])
   }
 }
 
@@ -37,7 +40,7 @@ test "however the reader gets to an address, the page shows the traffic that it 
   var at = 0, newest = 0
   for turn in 1..=40 {
     step = Step.all[rng.below(Step.all.size)]
-    title = tab.texts(css("#board h3"))
+    before = title(tab)
     match step {
       :try_morning => {
         tab.click(css(".exercises article:nth-child(1) button"))
@@ -67,16 +70,14 @@ test "however the reader gets to an address, the page shows the traffic that it 
       :reload => tab.reload()
     }
 
-    if step is :try_morning | :try_club | :deal and tab.texts(css("#board h3")) != title {
+    if step is :try_morning | :try_club | :deal and title(tab) != before {
       at += 1
       newest = at
     }
 
-    expect (tab.texts(css("#board h3")), notices(tab)) == page_for(tab.address())
+    expect (title(tab), notices(tab)) == page_for(tab.address())
   }
 }
-
-fn verdict_of(tab: BrowserTab) -> Text { tab.texts(css(".verdict")).join("") }
 
 test "a reload keeps the traffic, the order and the limit, but not the answer or Undo" {
   tab = open_tab("/?traffic={airline_word}")
@@ -86,7 +87,7 @@ test "a reload keeps the traffic, the order and the limit, but not the answer or
   expect tab.address() == "/?traffic={airline_word}&order=21435876&limit=2"
   tab.reload()
   expect names(tab) == "BAW12 UAE7 DAL9 N45X GABCD N8 EZY3 KLM60"
-  expect verdict_of(tab).starts_with("As fast as it gets. You finish at 9:30")
+  expect verdict(tab).starts_with("As fast as it gets. You finish at 9:30")
   expect tab.is_visible("Reveal the best order") and tab.is_disabled(board_button("Undo"))
 }
 
@@ -96,7 +97,7 @@ test "every change rewrites the address, but a held row doesn't" {
   tab.visit("/?traffic=morning&order=23145678")
   expect names(tab).starts_with("Wren Finch Condor") and times(tab).starts_with("0:10 1:10 2:10")
   expect figures(tab).starts_with("11:00 ")
-  expect verdict_of(tab) == "Promise broken. Condor is too far from its turn."
+  expect verdict(tab) == "Promise broken. Condor is too far from its turn."
   tab.click("2 places")
   expect tab.address() == "/?traffic=morning&order=23145678&limit=2"
   tab.click(board_button("Start over"))
@@ -104,7 +105,7 @@ test "every change rewrites the address, but a held row doesn't" {
   tab.click(board_button("Undo"))
   expect tab.address() == "/?traffic=morning&order=23145678&limit=2"
   expect tab.is_disabled(board_button("Undo"))
-  tab.press_in(css("#board li:first-child .sortable-handle"), "space")
+  tab.press_in(handle("#board", 1), "space")
   tab.press("down")
   expect tab.address() == "/?traffic=morning&order=23145678&limit=2"
   tab.press("space")
@@ -126,47 +127,49 @@ test "a change moves neither the page nor the focus, even as a notice goes" {
   tab.click("2 places")
   wait(100ms)
   expect tab.is_focused("2 places") and (tab.bounding_box(css("#challenge")).y - top).abs() < 1.0
-  tab.press_in(css("#challenge li:first-child .sortable-handle"), "space")
+  tab.press_in(handle("#challenge", 1), "space")
   tab.press("right")
   tab.press("space")
   wait(1s)
   expect tab.address() == "/?traffic=morning&order=21345678&limit=2"
-  expect tab.is_focused(css("#challenge li:nth-child(2) .sortable-handle"))
+  expect tab.is_focused(handle("#challenge", 2))
   expect (tab.bounding_box(css("#challenge")).y - top).abs() < 1.0
 }
 
 test "Back and Forward show their own order and limit" {
   tab = open_tab("/?traffic=club&order=13245678&limit=9")
-  before = shown(tab)
+  before = linked_state(tab)
   tab.visit("{tab.address()}#race")
   move_by_keys(tab, 1, 2)
   tab.click("3 places")
-  after = shown(tab)
+  after = linked_state(tab)
   tab.back()
-  expect shown(tab) == before and before != after
+  expect linked_state(tab) == before and before != after
   tab.forward()
-  expect shown(tab) == after
+  expect linked_state(tab) == after
   tab.click("Try Quiet night")
   tab.back()
-  expect shown(tab) == after and tab.is_disabled(board_button("Undo"))
+  expect linked_state(tab) == after and tab.is_disabled(board_button("Undo"))
   tab.back()
-  expect shown(tab) == before
+  expect linked_state(tab) == before
 }
 
 test "Back from a delay starts afresh, and Forward opens the delayed flights" {
   tab = open_tab("/?traffic=club")
-  before = shown(tab)
+  before = linked_state(tab)
   tab.visit("{tab.address()}#race")
   tab.click("Delay Wren by 0:30")
-  after = shown(tab)
+  after = linked_state(tab)
   tab.back()
-  expect shown(tab) == before and before != after and tab.is_disabled(board_button("Undo"))
+  expect linked_state(tab) == before and before != after and tab.is_disabled(board_button("Undo"))
   tab.forward()
-  expect shown(tab) == after
+  expect linked_state(tab) == after
 }
 
 // All that an address is meant to keep.
-fn shown(tab: BrowserTab) -> List<Text> { tab.texts(css(".notice, #board h3, .strip, .limit h3")) }
+fn linked_state(tab: BrowserTab) -> List<Text> {
+  [title(tab)] + tab.texts(css(".notice, .strip, .limit h3"))
+}
 
 type Change = move | delay | undo | limit | edit_traffic | other_traffic | bad_link | jump | back
 
@@ -181,7 +184,7 @@ test "whatever the reader does, the address opens the same page for someone else
       :move => move_by_keys(tab, 1 + rng.below(3), 1 + rng.below(3))
       :delay => tab.click(css("#board li:nth-child({1 + rng.below(8)}) .delay"))
       :undo if tab.is_enabled(board_button("Undo")) => tab.click(board_button("Undo"))
-      :limit => tab.click(css(".limits button:nth-child({1 + rng.below(4)})"))
+      :limit => tab.click(limit_button(rng.below(4)))
       :edit_traffic => {
         tab.click("Edit this traffic")
         tab.type("Ready time {1 + rng.below(8)}", "{rng.below(3)}:00")
@@ -207,7 +210,7 @@ test "whatever the reader does, the address opens the same page for someone else
 
     teacher.visit(tab.address())
     teacher.reload()
-    expect shown(teacher) == shown(tab)
+    expect linked_state(teacher) == linked_state(tab)
   }
 }
 
@@ -228,7 +231,7 @@ type Act =
 // The title, and the flights in no particular order.
 fn traffic_shown(tab: BrowserTab) -> List<Text> {
   flights = tab.texts(css(".strip :is(.who, .ready)")).chunks(2).map(parts => parts.join(" "))
-  tab.texts(css("#board h3")) + flights.sorted()
+  [title(tab)] + flights.sorted()
 }
 
 fn is_afresh(tab: BrowserTab) -> Bool {
@@ -239,11 +242,11 @@ test "Back and Forward go through just what the reader had at each change of tra
   set_time_limit(180s)
   var rng = random.new(each(1..=3))
   tab = open_tab("/?traffic=77&limit=7")
-  elsewhere = shown(tab)
+  elsewhere = linked_state(tab)
   tab.visit("/")
 
   // A plain model of the tab's history, which has a page for each traffic that was chosen.
-  var pages: List<List<Text>> = [shown(tab)], at = 0
+  var pages: List<List<Text>> = [linked_state(tab)], at = 0
   for _ in 0..40 {
     act = Act.all[rng.below(Act.all.size)]
     before = traffic_shown(tab)
@@ -254,7 +257,7 @@ test "Back and Forward go through just what the reader had at each change of tra
         button = board_button(if act == :undo { "Undo" } else { "Start over" })
         if tab.is_enabled(button) { tab.click(button) }
       }
-      :limit => tab.click(css(".limits button:nth-child({1 + rng.below(4)})"))
+      :limit => tab.click(limit_button(rng.below(4)))
       :toggle_answer => tab.click(css(".verdict + button"))
       :named_traffic => tab.click(css(".exercises article:nth-child({1 + rng.below(2)}) button"))
       :deal => tab.press_in("Deal new traffic", "enter")
@@ -267,7 +270,7 @@ test "Back and Forward go through just what the reader had at each change of tra
         to = if act == :back { at - 1 } else { at + 1 }
         page = pages.get(to) else continue
         if act == :back { tab.back() } else { tab.forward() }
-        expect shown(tab) == page and is_afresh(tab)
+        expect linked_state(tab) == page and is_afresh(tab)
         at = to
       }
     }
@@ -276,35 +279,35 @@ test "Back and Forward go through just what the reader had at each change of tra
       expect is_afresh(tab)
       at += 1
       pages.truncate(at)
-      pages.push(shown(tab))
+      pages.push(linked_state(tab))
     }
 
-    pages[at] = shown(tab)
+    pages[at] = linked_state(tab)
   }
 
   for page in reverse [elsewhere] + pages[..at] {
     tab.back()
-    expect shown(tab) == page and is_afresh(tab)
+    expect linked_state(tab) == page and is_afresh(tab)
   }
 }
 
 test "Back starts afresh even if a delay has made the new traffic the same as the old" {
   tab = open_tab("/")
   tab.click("Delay Finch by 0:30")
-  before = shown(tab)
+  before = linked_state(tab)
   tab.click("Try Morning rush")
   tab.click("Delay Finch by 0:30")
   if each(false, true) { move_by_keys(tab, 1, 2) }
   tab.click("Reveal the best order")
   tab.back()
-  expect shown(tab) == before and is_afresh(tab)
+  expect linked_state(tab) == before and is_afresh(tab)
 }
 
 test "Back gives the order that the reader had, though a row or card has been lifted since" {
   tab = open_tab("/?order=23145678")
-  before = shown(tab) + tab.texts(css(".flight"))
+  before = linked_state(tab) + tab.texts(css(".flight"))
   tab.click("Try Flying club")
-  tab.click(css("{each("#board", "#challenge")} li:first-child .sortable-handle"))
+  tab.click(handle(each("#board", "#challenge"), 1))
   tab.back()
-  expect shown(tab) + tab.texts(css(".flight")) == before and tab.count(css(".lifted")) == 0
+  expect linked_state(tab) + tab.texts(css(".flight")) == before and lifted(tab) == 0
 }
