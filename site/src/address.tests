@@ -2,9 +2,10 @@ import random
 import test_tabs { BrowserTab, css, open_blank_tab, open_tab, wait }
 
 import ./rules/helpers as rules_helpers { airline_word }
+import ./views/gestures { hold_by_keys, move_by_keys, open_on }
 import ./views/helpers {
-  board_button, figures, handle, lifted, limit_button, move_by_keys, names, notice_of, notices,
-  times, title, verdict,
+  board_button, figures, handle, lifted, limit_button, names, notice_of, notices, times, title,
+  verdict,
 }
 
 with test_tabs
@@ -105,8 +106,7 @@ test "every change rewrites the address, but a held row doesn't" {
   tab.click(board_button("Undo"))
   expect tab.address() == "/?traffic=morning&order=23145678&limit=2"
   expect tab.is_disabled(board_button("Undo"))
-  tab.press_in(handle("#board", 1), "space")
-  tab.press("down")
+  hold_by_keys(tab, 1, 2)
   expect tab.address() == "/?traffic=morning&order=23145678&limit=2"
   tab.press("space")
   expect tab.address() == "/?traffic=morning&order=32145678&limit=2"
@@ -118,18 +118,13 @@ test "every change rewrites the address, but a held row doesn't" {
 
 test "a change moves neither the page nor the focus, even as a notice goes" {
   set_time_limit(120s)
-  tab = open_blank_tab()
-  tab.resize(1200, 800)
-  tab.set_reduced_motion(true)
-  tab.visit(each("/#challenge", "/?order=1&limit=9#challenge"))
+  tab = open_on(:mouse, address: each("/#challenge", "/?order=1&limit=9#challenge"), width: 1200)
   wait(100ms)
   top = tab.bounding_box(css("#challenge")).y
   tab.click("2 places")
   wait(100ms)
   expect tab.is_focused("2 places") and (tab.bounding_box(css("#challenge")).y - top).abs() < 1.0
-  tab.press_in(handle("#challenge", 1), "space")
-  tab.press("right")
-  tab.press("space")
+  move_by_keys(tab, 1, 2, figure: "#challenge")
   wait(1s)
   expect tab.address() == "/?traffic=morning&order=21345678&limit=2"
   expect tab.is_focused(handle("#challenge", 2))

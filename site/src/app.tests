@@ -1,16 +1,14 @@
 import random
-import test_tabs { BrowserTab, css, open_blank_tab, open_tab, wait }
+import test_tabs { BrowserTab, css, open_tab, wait }
 
 import ./rules/helpers as rules_helpers { crowd_word }
-import ./views/helpers {
-  board_button, delay_button, figures, handle, limit_button, move_by_keys, names,
-}
+import ./views/gestures { Device, drag_in, hold_by_keys, move_by_keys, open_on }
+import ./views/helpers { board_button, delay_button, figures, limit_button, names }
 
 with test_tabs
 
 test "the opening's button goes to the timeline" {
-  tab = open_tab("/")
-  tab.set_reduced_motion(true)
+  tab = open_on(:mouse, width: 1280)
   tab.click("Skip to the runway ↓")
   expect 0.0 <= tab.bounding_box(css("#board")).y <= 20.0
 }
@@ -26,15 +24,9 @@ test "the whole page fits a small phone, a tablet and a projector" {
 }
 
 test "a finger can move a row, and a touch that's interrupted moves nothing" {
-  tab = open_blank_tab()
-  tab.add_touch_screen()
-  tab.visit("/")
-  tab.resize(375, 3200)
+  tab = open_on(:finger, width: 375, height: 3200, has_motion: true)
   for is_interrupted in [true, false] {
-    tab.finger_down(css(".strips"), 150.0, 20.0)
-    wait(600ms)
-    tab.finger_move(css(".strips"), 150.0, 75.0)
-    wait(100ms)
+    drag_in(tab, :finger, css(".strips"), (150.0, 20.0), (150.0, 75.0))
     if is_interrupted { tab.cancel_touch() } else { tab.finger_up() }
     wait(400ms)
     expect names(tab).starts_with(if is_interrupted { "Condor Wren" } else { "Wren Condor" })
@@ -43,8 +35,7 @@ test "a finger can move a row, and a touch that's interrupted moves nothing" {
 
 test "a row that's left lifted doesn't carry over into new traffic" {
   tab = open_tab("/")
-  tab.press_in(handle("#board", 1), "space")
-  tab.press("down")
+  hold_by_keys(tab, 1, 2)
   tab.click("Try Quiet night")
   expect names(tab) == "Owl Heron Wren Condor Raven Robin Stork Finch"
   expect tab.texts(css(".strip .when small")).all(change => change == "no change")
@@ -58,8 +49,7 @@ fn readings(tab: BrowserTab, figure: Str) -> List<Text> {
 
 test "in either list, holding a row shows what a drop gives, and changes nothing until then" {
   set_time_limit(120s)
-  (figure, other, earlier, later) =
-    each(("#board", "#challenge", "up", "down"), ("#challenge", "#board", "left", "right"))
+  (figure, other) = each(("#board", "#challenge"), ("#challenge", "#board"))
   var rng = random.new(1)
   tab = open_tab("/")
   for _ in 0..16 {
@@ -68,11 +58,7 @@ test "in either list, holding a row shows what a drop gives, and changes nothing
     could_undo = tab.is_enabled(board_button("Undo"))
     (from, to) = (1 + rng.below(8), 1 + rng.below(8))
     for last_key in ["escape", "space"] {
-      tab.press_in(handle(figure, from), "space")
-      for _ in 0..(to - from).abs() {
-        tab.press(if to < from { earlier } else { later })
-      }
-
+      hold_by_keys(tab, from, to, figure: figure)
       held = readings(tab, figure)
       expect readings(tab, other) == elsewhere
       expect tab.is_enabled(board_button("Undo")) == could_undo
@@ -136,10 +122,7 @@ test "no label on a timeline is printed over another" {
     ("night", [(8, 1), (5, 2), (5, 3), (8, 4), (8, 5), (7, 6)]),
   )
 
-  tab = open_blank_tab()
-  tab.add_touch_screen()  // A touch screen gets larger type.
-  tab.set_reduced_motion(true)
-  tab.visit("/?traffic={traffic}")
+  tab = open_on(:finger, address: "/?traffic={traffic}")
   for (from, to) in moves { move_by_keys(tab, from, to) }
   tab.click("7 places")
   tab.click("Reveal the best order")
@@ -183,20 +166,15 @@ fn expect_to_be_readable(tab: BrowserTab, width: Int) {
   }
 }
 
-fn open_everything(address: Str, is_touch: Bool) -> BrowserTab {
-  tab = open_blank_tab()
-  if is_touch { tab.add_touch_screen() }
-  tab.set_reduced_motion(true)
-  tab.visit(address)
+fn show_the_answer_and_the_form(tab: BrowserTab) {
   tab.click("Reveal the best order")
   tab.click("Edit this traffic")
-  tab
 }
 
 test "a phone stays readable after a delay, and no aircraft is drawn over a button" {
   set_time_limit(120s)
-  tab = open_everything("/", is_touch: true)
-  tab.resize(390, 800)
+  tab = open_on(:finger)
+  show_the_answer_and_the_form(tab)
   tab.tap(delay_button("Gull"))
   tab.click("Edit this traffic")
   for width in [320, 390, 705] {
@@ -208,7 +186,8 @@ test "a phone stays readable after a delay, and no aircraft is drawn over a butt
 
 test "a crowd with the widest names can be read, in its best order and its worst" {
   set_time_limit(120s)
-  tab = open_everything("/?traffic={crowd_word}&limit=7", is_touch: each(false, true))
+  tab = open_on(each(Device.all), address: "/?traffic={crowd_word}&limit=7")
+  show_the_answer_and_the_form(tab)
   expect figures(tab) == "20:00 0:00 13:00 21:00 0:00"
   expect tab.is_visible("No order within this limit finishes sooner than first come, first served.")
   for width in [390, 1200] { expect_to_be_readable(tab, width) }
@@ -231,7 +210,8 @@ test "so can the most extreme traffic, on either side of each change of layout" 
     8,
     i => "{name}{"WMQGOCDH"[i..i + 1]}.{weights[i..i + 1]}.{if i < 7 { ready } else { 1200 }}",
   )
-  tab = open_everything("/?traffic={flights.join("-")}&order={order}&limit=7", is_touch: true)
+  tab = open_on(:finger, address: "/?traffic={flights.join("-")}&order={order}&limit=7")
+  show_the_answer_and_the_form(tab)
   for width in [320, 390, 704, 705, 768, 769, 832, 833, 928, 929, 1200] {
     expect_to_be_readable(tab, width)
   }

@@ -1,6 +1,7 @@
 import test_tabs { BrowserTab, css, open_tab, wait }
 
-import ./helpers { board_button, first_come, moments, move_by_keys, names, score, spans }
+import ./gestures { move_by_keys }
+import ./helpers { board_button, first_come, moments, names, score, spans }
 
 with test_tabs
 

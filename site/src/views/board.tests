@@ -1,6 +1,7 @@
-import test_tabs { BrowserTab, css, open_tab, wait }
+import test_tabs { css, open_tab, wait }
 import ../rules/helpers as rules_helpers { airline_word }
-import ./helpers { board_button, first_come, moments, move_by_keys, names, score, spans, times }
+import ./gestures { hold_first_row_over_third, move_by_keys }
+import ./helpers { board_button, first_come, moments, names, score, spans, times }
 
 with test_tabs
 
@@ -66,17 +67,9 @@ test "two aircraft that tie for the worst setback are counted" {
   expect tab.texts(css("#board .score dd"))[8..] == ["1:30", "2 aircraft"]
 }
 
-fn hold_condor_over_third_place(tab: BrowserTab) {
-  tab.resize(1280, 2600)
-  tab.point_at(css(".strips"), 300.0, 20.0)
-  tab.pointer_down()
-  tab.point_at(css(".strips"), 300.0, 120.0)
-  wait(1s)
-}
-
 test "a drag shows its result before the drop, and keeps it afterward" {
   tab = open_tab("/")
-  hold_condor_over_third_place(tab)
+  hold_first_row_over_third(tab)
   expect score(tab).starts_with("11:00, 2:00 sooner") and tab.is_disabled(board_button("Undo"))
   expect tab.name_of(css("#board .runway-bar")) == "Runway time: landing 7:00, wake 3:50, idle 0:10"
   expect tab.texts(css(".strip .gap small")) == ["1:50", "3:00", "2:00"]
@@ -87,7 +80,7 @@ test "a drag shows its result before the drop, and keeps it afterward" {
 
 test "a drag that's canceled changes nothing" {
   tab = open_tab("/")
-  hold_condor_over_third_place(tab)
+  hold_first_row_over_third(tab)
   tab.press("escape")
   tab.pointer_up()
   expect names(tab) == first_come

@@ -1,8 +1,9 @@
 import random
-import test_tabs { BrowserTab, css, open_blank_tab, open_tab, wait }
+import test_tabs { BrowserTab, css, open_tab, wait }
 
 import ../rules/helpers as rules_helpers { airline_word }
-import ./helpers { delay_button, handle, move_by_keys, names, verdict }
+import ./gestures { drag_in, hold_by_keys, move_by_keys, open_on }
+import ./helpers { delay_button, names, verdict }
 
 with test_tabs
 
@@ -54,20 +55,15 @@ fn expect_nothing_moved(tab: BrowserTab) {
 
 test "a card that's held by the keys says what dropping it would do, until Escape" {
   tab = open_tab("/")
-  tab.press_in(handle("#challenge", 1), "space")
-  tab.press("right")
-  tab.press("right")
+  hold_by_keys(tab, 1, 3, figure: "#challenge")
   expect_condor_held_two_back(tab)
   tab.press("escape")
   expect_nothing_moved(tab)
 }
 
 test "so does one that's held by the mouse" {
-  tab = open_tab("/")
-  tab.resize(1280, 3600)
-  tab.point_at(css(".cards"), 60.0, 60.0)
-  tab.pointer_down()
-  tab.point_at(css(".cards"), 340.0, 60.0)
+  tab = open_on(:mouse, width: 1280, height: 3600, has_motion: true)
+  drag_in(tab, :mouse, css(".cards"), (60.0, 60.0), (340.0, 60.0))
   wait(1s)
   expect_condor_held_two_back(tab)
   tab.press("escape")
@@ -76,13 +72,8 @@ test "so does one that's held by the mouse" {
 }
 
 test "so does one that's held by a finger, until the touch is interrupted" {
-  tab = open_blank_tab()
-  tab.add_touch_screen()
-  tab.visit("/")
-  tab.resize(390, 5000)
-  tab.finger_down(css(".cards"), 40.0, 60.0)
-  wait(600ms)
-  tab.finger_move(css(".cards"), 235.0, 60.0)
+  tab = open_on(:finger, height: 5000, has_motion: true)
+  drag_in(tab, :finger, css(".cards"), (40.0, 60.0), (235.0, 60.0))
   wait(1s)
   expect_condor_held_two_back(tab)
   tab.cancel_touch()
@@ -92,15 +83,11 @@ test "so does one that's held by a finger, until the touch is interrupted" {
 // Cards are narrowest on a small phone, and where there's first room for eight to a row.
 test "a held card grows to hold its words" {
   set_time_limit(120s)
-  tab = open_blank_tab()
-  tab.add_touch_screen()  // A touch screen gets larger type.
-  tab.visit("/")
+  tab = open_on(:finger, has_motion: true)
   for width in [320, 390, 833] {
     tab.resize(width, 6000)
     card = tab.bounding_boxes(css(".flight"))[0]
-    tab.finger_down(css(".cards"), 30.0, 60.0)
-    wait(600ms)
-    tab.finger_move(css(".cards"), 2.8 * card.width, 60.0)
+    drag_in(tab, :finger, css(".cards"), (30.0, 60.0), (2.8 * card.width, 60.0))
     wait(1s)
     expect_condor_held_two_back(tab)
     expect tab.bounding_box(css(".too-far")).height <= tab.bounding_box(css(".lifted")).height + 1.0
@@ -112,12 +99,7 @@ test "a held card grows to hold its words" {
 test "three swaps of the cards find the best order, and the timeline follows" {
   tab = open_tab("/")
   expect verdict(tab) == "Promise kept. You finish at 13:00, and there’s a faster way."
-  for place in [1, 3, 7] {
-    tab.press_in(handle("#challenge", place), "space")
-    tab.press("right")
-    tab.press("space")
-  }
-
+  for place in [1, 3, 7] { move_by_keys(tab, place, place + 1, figure: "#challenge") }
   expect names(tab) == "Wren Condor Heron Finch Pipit Gull Raven Stork"
   expect tab.texts(css(".flight .place")).join(" ") == "1 2 3 4 5 6 7 8"
   expect verdict(tab)

@@ -1,7 +1,8 @@
 import test_tabs { BrowserTab, css, open_tab }
 
 import ../rules/helpers as rules_helpers { airline_word }
-import ./helpers { board_button, figures, move_by_keys, names, notice_of, notices, times, title }
+import ./gestures { move_by_keys }
+import ./helpers { board_button, figures, names, notice_of, notices, times, title }
 
 with test_tabs
 

@@ -1,7 +1,8 @@
 import clock { FakeRandom }
 import test_tabs { css, open_tab }
 
-import ./helpers { board_button, delay_button, figures, move_by_keys, names, title }
+import ./gestures { move_by_keys }
+import ./helpers { board_button, delay_button, figures, names, title }
 
 with test_tabs
 

@@ -42,15 +42,6 @@ pub fn handle(figure: Str, place: Int) -> Text {
   css("{figure} .sortable-row:nth-child({place}) .sortable-handle")
 }
 
-pub fn move_by_keys(tab: BrowserTab, from: Int, to: Int) {
-  tab.press_in(handle("#board", from), "space")
-  for _ in 0..(to - from).abs() {
-    tab.press(if to < from { "up" } else { "down" })
-  }
-
-  tab.press("space")
-}
-
 // Reads a timeline as a person would, by holding a point against the labels on its axis. The answer
 // is to the nearest ten seconds.
 fn time_at(tab: BrowserTab, figure: Str, x: F64) -> Int {

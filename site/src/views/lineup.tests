@@ -1,58 +1,13 @@
 import random
-import test_tabs { BrowserTab, css, open_blank_tab, wait }
+import test_tabs { BrowserTab, css, wait }
 
+import ./gestures {
+  Device, hold, let_go, lift, move_to, nudge, open_on, press, press_at, put_down, scroll_to,
+  scrolled,
+}
 import ./helpers { board_button, delay_button, first_come, handle, lifted, names, times, title }
 
 with test_tabs
-
-type Device = mouse | finger
-
-fn open_with(device: Device, height: Int, address: Str = "/") -> BrowserTab {
-  tab = open_blank_tab()
-  if device == :finger { tab.add_touch_screen() }
-  tab.set_reduced_motion(true)
-  tab.resize(if device == :finger { 390 } else { 1366 }, height)
-  tab.visit(address)
-  tab
-}
-
-fn press(tab: BrowserTab, device: Device, target: Str) {
-  if device == :finger { tab.tap(target) } else { tab.click(target) }
-  wait(100ms)
-}
-
-// Unlike a click or a tap, this will press a control that's disabled.
-fn press_at(tab: BrowserTab, device: Device, target: Str) {
-  box = tab.bounding_box(target)
-  hold(tab, device, css("html"), box.x + box.width / 2.0, scrolled(tab) + box.y + box.height / 2.0)
-  let_go(tab, device)
-}
-
-fn hold(tab: BrowserTab, device: Device, target: Str, x: F64, y: F64) {
-  if device == :finger { return tab.finger_down(target, x, y) }
-  tab.point_at(target, x, y)
-  tab.pointer_down()
-}
-
-// `y` is from the top of the window.
-fn move_to(tab: BrowserTab, device: Device, x: F64, y: F64) {
-  (page, down) = (css("html"), y + scrolled(tab))
-  if device == :finger { tab.finger_move(page, x, down) } else { tab.point_at(page, x, down) }
-  wait(100ms)
-}
-
-fn let_go(tab: BrowserTab, device: Device) {
-  if device == :finger { tab.finger_up() } else { tab.pointer_up() }
-  wait(100ms)
-}
-
-fn scrolled(tab: BrowserTab) -> F64 { -tab.bounding_box(css("html")).y }
-
-// Turns the wheel until the target is this far below the top of the window.
-fn scroll_to(tab: BrowserTab, target: Str, y: F64 = 200.0) {
-  tab.scroll_by(css("html"), 0.0, (tab.bounding_box(target).y - y).round())
-  wait(100ms)
-}
 
 test "a click on a limit or on Play puts a lifted row or card back, and the page stays put" {
   set_time_limit(120s)
@@ -63,11 +18,10 @@ test "a click on a limit or on Play puts a lifted row or card back, and the page
     (Device.finger, "#board", false),
   )
 
-  tab = open_with(device, 700)
+  tab = open_on(device, height: 700)
   for (button, then_named) in [("3 places", "3 places"), ("Play", "Pause")] {
-    condor = handle(figure, 1)
-    if is_by_space { tab.press_in(condor, "space") } else { press(tab, device, condor) }
-    tab.press(if figure == "#board" { "down" } else { "right" })
+    lift(tab, device, figure, 1, is_by_space)
+    nudge(tab, figure, 1)
     scroll_to(tab, button)
     top = tab.bounding_box(button).y
     expect lifted(tab) == 1
@@ -79,7 +33,7 @@ test "a click on a limit or on Play puts a lifted row or card back, and the page
 }
 
 test "a field that's clicked while a row is lifted gets the typing" {
-  tab = open_with(:mouse, 700)
+  tab = open_on(:mouse, height: 700)
   tab.click("Edit this traffic")
   tab.click(handle("#board", 1))
   tab.click("Name 8")
@@ -115,10 +69,8 @@ const outside_both_lists = [
 
 test "any press outside a list does just what it does when nothing is lifted" {
   set_time_limit(300s)
-  (device, figure, other, key) = each(
-    (Device.mouse, "#board", "#challenge", "down"),
-    (Device.finger, "#challenge", "#board", "right"),
-  )
+  (device, figure, other) =
+    each((Device.mouse, "#board", "#challenge"), (Device.finger, "#challenge", "#board"))
 
   var rng = random.new(1), targets = outside_both_lists.map(selector => css(selector))
   targets.extend([handle(other, 2), css("{other} li:nth-child(3) > div")])
@@ -131,13 +83,13 @@ test "any press outside a list does just what it does when nothing is lifted" {
     for is_lifted in [false, true] {
       // These moves keep this limit, so the verdict takes as many lines with a card held as
       // without.
-      tab = open_with(device, 700, address: "/?order=21345678&limit=4")
+      tab = open_on(device, address: "/?order=21345678&limit=4", height: 700)
       tab.set_clipboard("")
       tab.click("Edit this traffic")
       tab.focus(handle(figure, place))
       if is_lifted {
-        if is_by_space { tab.press("space") } else { press(tab, device, handle(figure, place)) }
-        for _ in 0..steps { tab.press(key) }
+        lift(tab, device, figure, place, is_by_space)
+        nudge(tab, figure, steps)
       }
 
       scroll_to(tab, target, y: y)
@@ -153,12 +105,11 @@ test "any press outside a list does just what it does when nothing is lifted" {
 
 test "a drop in the other list puts a lifted row back too, and the page stays put" {
   device = each(Device.all)
-  tab = open_with(device, 700)
+  tab = open_on(device, height: 700)
   press(tab, device, handle("#board", 5))
   scroll_to(tab, css(".cards"))
   top = tab.bounding_box(css(".cards")).y
   hold(tab, device, css(".cards"), 30.0, 60.0)
-  wait(600ms)
   second = tab.bounding_box(css(".flight", showing: "Wren"))
   move_to(tab, device, second.x + second.width / 2.0, top + 60.0)
   let_go(tab, device)
@@ -167,7 +118,7 @@ test "a drop in the other list puts a lifted row back too, and the page stays pu
 }
 
 test "Escape and a drop still go back to the row, even after one was put back by a click" {
-  tab = open_with(:mouse, 700)
+  tab = open_on(:mouse, height: 700)
   tab.click(handle("#board", 1))
   tab.click("3 places")
   expect tab.has_text(css("#board .sortable-news"), "Condor is back at 1 of 8")
@@ -186,7 +137,6 @@ test "Escape and a drop still go back to the row, even after one was put back by
 fn hold_at_edge(tab: BrowserTab, device: Device, item: Str, edge: F64) {
   box = tab.bounding_box(item)
   hold(tab, device, item, 20.0, 15.0)
-  wait(600ms)
   move_to(tab, device, box.x + 20.0, edge)
   wait(2s)
 }
@@ -194,7 +144,7 @@ fn hold_at_edge(tab: BrowserTab, device: Device, item: Str, edge: F64) {
 test "a row that's held at the window's edge is still in view when it's dropped" {
   set_time_limit(120s)
   (device, height) = each((Device.finger, 664), (Device.mouse, 650))
-  tab = open_with(device, height)
+  tab = open_on(device, height: height)
   press(tab, device, "Skip to the runway ↓")
   condor = css(".strip", showing: "Condor")
   for (edge, place, time) in [(F64(height) - 2.0, 7, "10:10"), (2.0, 0, "0:00")] {
@@ -229,7 +179,7 @@ test "at either edge, the page scrolls until that end of the list is in view, an
   for address in ["/", "/?traffic=77.&limit=9"] {
     for (is_bottom, starts_hidden) in [(true, true), (true, false), (false, true), (false, false)] {
       height = 600 + rng.below(200)
-      tab = open_with(device, height, address: address)
+      tab = open_on(device, address: address, height: height)
 
       // The list starts with a little of that end hidden, or with room to spare.
       start = F64(if starts_hidden { 10 + rng.below(40) } else { -30 - rng.below(60) })
@@ -244,7 +194,6 @@ test "at either edge, the page scrolls until that end of the list is in view, an
       )
       grip = if is_bottom { 10.0 } else { box.height - 10.0 }
       hold(tab, device, css("html"), box.x + 20.0, before + box.y + grip)
-      wait(600ms)
       depth = F64(1 + rng.below(20))
       move_to(tab, device, box.x + 20.0, if is_bottom { F64(height) - depth } else { depth })
       wait(2s)
@@ -261,7 +210,7 @@ test "at either edge, the page scrolls until that end of the list is in view, an
 }
 
 test "the wheel still scrolls past the list while a row is held, at the edge or away from it" {
-  tab = open_with(:mouse, 650)
+  tab = open_on(:mouse, height: 650)
   tab.click("Skip to the runway ↓")
   start = scrolled(tab)
   (edge, turn) = each((648.0, 900.0), (400.0, 900.0), (400.0, -900.0), (2.0, -900.0))
@@ -271,25 +220,18 @@ test "the wheel still scrolls past the list while a row is held, at the edge or 
   expect scrolled(tab) == start + turn and lifted(tab) == 1
 }
 
-// Lifts the first row, which is Condor's.
-fn lift_condor(tab: BrowserTab, device: Device, is_by_space: Bool) {
-  condor = handle("#board", 1)
-  if is_by_space { tab.press_in(condor, "space") } else { press(tab, device, condor) }
-  expect lifted(tab) == 1
-}
-
 test "a press on a dimmed button moves nobody and delays nobody, but one on a name places the row" {
   set_time_limit(120s)
   (device, is_by_space) = each((Device.mouse, false), (Device.mouse, true), (Device.finger, false))
-  tab = open_with(device, 700)
+  tab = open_on(device, height: 700)
   scroll_to(tab, css(".strips"))
-  lift_condor(tab, device, is_by_space)
+  lift(tab, device, "#board", 1, is_by_space)
   press_at(tab, device, delay_button("Pipit"))
   tab.press("escape")
   expect names(tab) == first_come and tab.texts(css(".strip .ready"))[4] == "1:40"
   expect title(tab) == "Morning rush"
   expect tab.is_disabled(board_button("Undo"))
-  lift_condor(tab, device, is_by_space)
+  lift(tab, device, "#board", 1, is_by_space)
   press(tab, device, css(".strip .who b", text: "Pipit"))
   expect names(tab) == "Wren Finch Heron Pipit Condor Gull Stork Raven"
 }
@@ -300,10 +242,10 @@ test "however a dimmed button is pressed, nothing changes, and the keys still dr
   var rng = random.new(1)
 
   // The last two are dimmed anyway, since they can't be any later.
-  tab = open_with(
+  tab = open_on(
     device,
-    700,
     address: "/?traffic=A.S.0-B.L.9-C.H.9-D.L.40-E.M.70-F.L.99-G.H.1171-H.L.1200",
+    height: 700,
   )
   scroll_to(tab, css(".strips"))
   for name in names(tab).split(' ') {
@@ -320,7 +262,7 @@ test "however a dimmed button is pressed, nothing changes, and the keys still dr
     // This press slips off the button, and ends on its row.
     if device == :mouse {
       box = tab.bounding_box(button)
-      hold(tab, device, css("html"), box.x + 5.0, scrolled(tab) + box.y + 5.0)
+      put_down(tab, device, css("html"), box.x + 5.0, scrolled(tab) + box.y + 5.0)
       move_to(tab, device, box.x - 5.0, box.y + 5.0)
       let_go(tab, device)
       expect situation(tab) == before
@@ -334,11 +276,10 @@ test "however a dimmed button is pressed, nothing changes, and the keys still dr
 
 test "a drag may end over a dimmed button" {
   device = each(Device.all)
-  tab = open_with(device, 700)
+  tab = open_on(device, height: 700)
   scroll_to(tab, css(".strips"))
   box = tab.bounding_box(delay_button("Pipit"))
   hold(tab, device, css(".strip", showing: "Condor"), 20.0, 30.0)
-  wait(600ms)
   move_to(tab, device, box.x + box.width / 2.0, box.y + box.height / 2.0)
   let_go(tab, device)
   expect tab.address() == "/?traffic=morning&order=23451678"

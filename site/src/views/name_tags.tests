@@ -1,6 +1,7 @@
-import test_tabs { BoundingBox, BrowserTab, css, open_blank_tab, open_tab }
+import test_tabs { BoundingBox, BrowserTab, css, open_tab }
 
 import ../rules/helpers as rules_helpers { crowd_word }
+import ./gestures { open_on }
 
 with test_tabs
 
@@ -27,10 +28,7 @@ fn names_by_line(tab: BrowserTab, aircraft: Str, tags: Str) -> Text {
 
 test "in a crowd, a line joins each aircraft to its own name" {
   set_time_limit(120s)
-  tab = open_blank_tab()
-  tab.resize(each(390, 1200), 800)
-  tab.set_reduced_motion(true)
-  tab.visit("/?traffic={crowd_word}&order=81234567")
+  tab = open_on(:mouse, address: "/?traffic={crowd_word}&order=81234567", width: each(390, 1200))
   yours = "#race .lane:nth-child(3)"
   for now in ["0", "700", "1230"] {
     tab.type("Clock", now)

@@ -1,7 +1,8 @@
-import test_tabs { BrowserTab, css, open_blank_tab, open_tab, wait }
+import test_tabs { BrowserTab, css, open_tab, wait }
 
 import ../rules/helpers as rules_helpers { airline_word }
-import ./helpers { figures, move_by_keys, names, notice_of, notices, title }
+import ./gestures { move_by_keys, open_on }
+import ./helpers { figures, names, notice_of, notices, title }
 
 with test_tabs
 
@@ -86,11 +87,8 @@ test "bad traffic doesn't spoil the order or the limit" {
 
 test "three long notices leave most of a phone to the figure that the link goes to" {
   set_time_limit(120s)
-  tab = open_blank_tab()
-  tab.resize(390, 800)
-  tab.set_reduced_motion(true)
   long = "W".repeat(31)
-  tab.visit("/?traffic={long}&order={long}&limit={long}#race")
+  tab = open_on(:mouse, address: "/?traffic={long}&order={long}&limit={long}#race", width: 390)
   wait(100ms)
   expect notices(tab).size == 3 and notices(tab).all(notice => notice.contains("“{long[..30]}…”"))
   race = tab.bounding_box(css("#race"))
@@ -113,9 +111,7 @@ test "the notice comes back with its address, and goes with it" {
 test "the notice is in view without scrolling, even if the link goes to a figure" {
   set_time_limit(120s)
   width = each(390, 1200)
-  tab = open_blank_tab()
-  tab.resize(width, 800)
-  tab.set_reduced_motion(true)
+  tab = open_on(:mouse, width: width)
   for value in ["77.", "0", "10000", "{"W".repeat(500)}#race"] {
     tab.visit("/?traffic={value}")
     wait(100ms)
@@ -127,8 +123,7 @@ test "the notice is in view without scrolling, even if the link goes to a figure
 
 test "the value is quoted as plain text, up to 30 characters" {
   set_time_limit(120s)
-  tab = open_blank_tab()
-  tab.resize(390, 800)
+  tab = open_on(:mouse, width: 390, has_motion: true)
   for (value, quoted) in [
     ("x".repeat(500), "{"x".repeat(30)}…"),
     ("W".repeat(31), "{"W".repeat(30)}…"),

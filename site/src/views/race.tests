@@ -1,6 +1,6 @@
 import test_tabs { BrowserTab, css, open_tab, role, wait }
 
-import ./helpers { move_by_keys }
+import ./gestures { move_by_keys }
 
 with test_tabs
 

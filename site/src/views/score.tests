@@ -1,7 +1,8 @@
 import random
-import test_tabs { BrowserTab, css, open_blank_tab, open_tab }
+import test_tabs { BrowserTab, css, open_tab }
 
-import ./helpers { handle, limit_button, move_by_keys }
+import ./gestures { move_by_keys, open_on }
+import ./helpers { handle, limit_button }
 
 with test_tabs
 
@@ -69,9 +70,7 @@ test "the last landing is 7:00 plus the time lost to wake plus the idle time, ev
 
 test "the five figures fit, from a small phone up" {
   set_time_limit(120s)
-  tab = open_blank_tab()
-  tab.add_touch_screen()  // A touch screen gets larger type.
-  tab.visit("/")
+  tab = open_on(:finger, has_motion: true)
   move_by_keys(tab, 8, 1)
   tab.click("Reveal the best order")
   for width in [320, 390, 705, 1200] {

@@ -1,7 +1,7 @@
 import test_tabs { BrowserTab, open_tab }
 
 import ../rules/helpers as rules_helpers { airline_word }
-import ./helpers { move_by_keys }
+import ./gestures { move_by_keys }
 
 with test_tabs
 

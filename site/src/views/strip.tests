@@ -1,8 +1,9 @@
-import test_tabs { BrowserTab, css, open_blank_tab, open_tab, wait }
+import test_tabs { BrowserTab, css, open_tab, wait }
 
+import ./gestures { hold, hold_by_keys, hold_first_row_over_third, move_by_keys, open_on }
 import ./helpers {
-  board_button, delay_button, figures, first_come, handle, lifted, move_by_keys, names, notices,
-  ready_times, times, title, verdict,
+  board_button, delay_button, figures, first_come, handle, lifted, names, notices, ready_times,
+  times, title, verdict,
 }
 
 with test_tabs
@@ -136,24 +137,14 @@ test "the essay invites a delay, and says that it can cost a turn" {
   )
 }
 
-fn open_on_a_phone() -> BrowserTab {
-  tab = open_blank_tab()
-  tab.add_touch_screen()
-  tab.set_reduced_motion(true)
-  tab.visit("/")
-  tab.resize(390, 3200)
-  tab
-}
-
 test "a tap delays, and a resting finger lifts the row from anywhere but the button" {
   set_time_limit(120s)
-  tab = open_on_a_phone()
+  tab = open_on(:finger, height: 3200)
   tab.tap(delay_button("Gull"))
   expect ready_times(tab) == "0:00 0:10 0:30 1:20 1:40 2:30 2:50 3:20" and names(tab) == first_come
   expect tab.is_focused(delay_button("Gull"))
   for part in [".delay", ".ready", ".who", ".lane", ".when"] {
-    tab.finger_down(css("#board li:nth-child(6) {part}"), 12.0, 10.0)
-    wait(600ms)
+    hold(tab, :finger, css("#board li:nth-child(6) {part}"), 12.0, 10.0)
     expect (part, lifted(tab)) == (part, if part == ".delay" { 0 } else { 1 })
     tab.cancel_touch()
     wait(400ms)
@@ -161,8 +152,7 @@ test "a tap delays, and a resting finger lifts the row from anywhere but the but
 }
 
 test "a mouse that drags from the button lifts nothing, and a double click delays twice" {
-  tab = open_tab("/")
-  tab.resize(1280, 2600)
+  tab = open_on(:mouse, width: 1280, height: 2600, has_motion: true)
   tab.hover(delay_button("Condor"))
   tab.pointer_down()
   tab.point_at(css(".strips"), 300.0, 120.0)
@@ -176,8 +166,7 @@ test "a mouse that drags from the button lifts nothing, and a double click delay
 
 test "while a row is lifted the buttons are off, and Tab puts the row back" {
   tab = open_tab("/")
-  tab.press_in(handle("#board", 1), "space")
-  tab.press("down")
+  hold_by_keys(tab, 1, 2)
   expect tab.count(css(".delay[aria-disabled=true]")) == 8
   tab.press("tab")
   tab.press("enter")
@@ -185,10 +174,8 @@ test "while a row is lifted the buttons are off, and Tab puts the row back" {
 }
 
 test "a card that's left lifted isn't moved by a delay" {
-  tab = open_tab("/")
-  tab.resize(1280, 4000)
-  tab.press_in(handle("#challenge", 1), "space")
-  tab.press("right")
+  tab = open_on(:mouse, width: 1280, height: 4000, has_motion: true)
+  hold_by_keys(tab, 1, 2, figure: "#challenge")
   tab.click(delay_button("Pipit"))
   expect names(tab) == first_come and ready_times(tab) == "0:00 0:10 0:30 1:20 2:10 2:00 2:50 3:20"
   expect lifted(tab) == 0
@@ -196,22 +183,15 @@ test "a card that's left lifted isn't moved by a delay" {
 
 test "taking back a delay during a drag leaves the same aircraft in hand" {
   tab = open_tab("/")
-  tab.resize(1280, 2600)
   tab.click(delay_button("Condor"))
-  tab.point_at(css(".strips"), 300.0, 20.0)
-  tab.pointer_down()
-  tab.point_at(css(".strips"), 300.0, 120.0)
-  wait(1s)
+  hold_first_row_over_third(tab)
   tab.fire_event(board_button("Undo"), "click")
   tab.pointer_up()
   expect tab.address() == "/?traffic=morning&order=23145678"
 }
 
 test "the button stays under the pointer as the form and the notices go" {
-  tab = open_blank_tab()
-  tab.resize(each(390, 1200), 800)
-  tab.set_reduced_motion(true)
-  tab.visit("/?traffic=77.&limit=9")
+  tab = open_on(:mouse, address: "/?traffic=77.&limit=9", width: each(390, 1200))
   tab.click("Edit this traffic")
   tab.hover(delay_button("Stork"))
   before = tab.bounding_box(delay_button("Stork"))
@@ -224,8 +204,7 @@ test "a lifted row's aircraft can vanish with its traffic, and the buttons still
   tab = open_tab("/?traffic=night")
   tab.visit("/?traffic=night#board")
   tab.click("Try Morning rush")
-  tab.press_in(handle("#board", 5), "space")
-  tab.press("down")
+  hold_by_keys(tab, 5, 6)
   tab.back()
   wait(1s)
   expect names(tab) == "Owl Heron Wren Condor Raven Robin Stork Finch"
