@@ -1,11 +1,12 @@
+// That the address and the page always agree. Tests of Back and Forward are in back.tests.
 import random
-import test_tabs { BrowserTab, css, open_blank_tab, open_tab, wait }
+import test_tabs { css, open_blank_tab, open_tab, wait }
 
 import ./rules/helpers as rules_helpers { airline_word }
 import ./views/gestures { hold_by_keys, move_by_keys, open_on }
 import ./views/helpers {
-  board_button, figures, handle, lifted, limit_button, names, notice_of, notices, times, title,
-  verdict,
+  board_button, figures, handle, limit_button, linked_state, names, notice_of, notices, times,
+  title, verdict,
 }
 
 with test_tabs
@@ -131,41 +132,6 @@ test "a change moves neither the page nor the focus, even as a notice goes" {
   expect (tab.bounding_box(css("#challenge")).y - top).abs() < 1.0
 }
 
-test "Back and Forward show their own order and limit" {
-  tab = open_tab("/?traffic=club&order=13245678&limit=9")
-  before = linked_state(tab)
-  tab.visit("{tab.address()}#race")
-  move_by_keys(tab, 1, 2)
-  tab.click("3 places")
-  after = linked_state(tab)
-  tab.back()
-  expect linked_state(tab) == before and before != after
-  tab.forward()
-  expect linked_state(tab) == after
-  tab.click("Try Quiet night")
-  tab.back()
-  expect linked_state(tab) == after and tab.is_disabled(board_button("Undo"))
-  tab.back()
-  expect linked_state(tab) == before
-}
-
-test "Back from a delay starts afresh, and Forward opens the delayed flights" {
-  tab = open_tab("/?traffic=club")
-  before = linked_state(tab)
-  tab.visit("{tab.address()}#race")
-  tab.click("Delay Wren by 0:30")
-  after = linked_state(tab)
-  tab.back()
-  expect linked_state(tab) == before and before != after and tab.is_disabled(board_button("Undo"))
-  tab.forward()
-  expect linked_state(tab) == after
-}
-
-// All that an address is meant to keep.
-fn linked_state(tab: BrowserTab) -> List<Text> {
-  [title(tab)] + tab.texts(css(".notice, .strip, .limit h3"))
-}
-
 type Change = move | delay | undo | limit | edit_traffic | other_traffic | bad_link | jump | back
 
 test "whatever the reader does, the address opens the same page for someone else" {
@@ -207,102 +173,4 @@ test "whatever the reader does, the address opens the same page for someone else
     teacher.reload()
     expect linked_state(teacher) == linked_state(tab)
   }
-}
-
-type Act =
-  | move
-  | delay
-  | undo
-  | start_over
-  | limit
-  | toggle_answer
-  | named_traffic
-  | deal
-  | new_flights
-  | same_flights
-  | back
-  | forward
-
-// The title, and the flights in no particular order.
-fn traffic_shown(tab: BrowserTab) -> List<Text> {
-  flights = tab.texts(css(".strip :is(.who, .ready)")).chunks(2).map(parts => parts.join(" "))
-  [title(tab)] + flights.sorted()
-}
-
-fn is_afresh(tab: BrowserTab) -> Bool {
-  tab.is_visible("Reveal the best order") and tab.is_disabled(board_button("Undo"))
-}
-
-test "Back and Forward go through just what the reader had at each change of traffic" {
-  set_time_limit(180s)
-  var rng = random.new(each(1..=3))
-  tab = open_tab("/?traffic=77&limit=7")
-  elsewhere = linked_state(tab)
-  tab.visit("/")
-
-  // A plain model of the tab's history, which has a page for each traffic that was chosen.
-  var pages: List<List<Text>> = [linked_state(tab)], at = 0
-  for _ in 0..40 {
-    act = Act.all[rng.below(Act.all.size)]
-    before = traffic_shown(tab)
-    match act {
-      :move => move_by_keys(tab, 1 + rng.below(3), 1 + rng.below(3))
-      :delay => tab.click(css("#board li:nth-child({1 + rng.below(8)}) .delay"))
-      :undo | :start_over => {
-        button = board_button(if act == :undo { "Undo" } else { "Start over" })
-        if tab.is_enabled(button) { tab.click(button) }
-      }
-      :limit => tab.click(limit_button(rng.below(4)))
-      :toggle_answer => tab.click(css(".verdict + button"))
-      :named_traffic => tab.click(css(".exercises article:nth-child({1 + rng.below(2)}) button"))
-      :deal => tab.press_in("Deal new traffic", "enter")
-      :new_flights | :same_flights => {
-        tab.click("Edit this traffic")
-        if act == :new_flights { tab.type("Name {1 + rng.below(8)}", "N{rng.below(1000)}") }
-        tab.click("Use this traffic")
-      }
-      :back | :forward => {
-        to = if act == :back { at - 1 } else { at + 1 }
-        page = pages.get(to) else continue
-        if act == :back { tab.back() } else { tab.forward() }
-        expect linked_state(tab) == page and is_afresh(tab)
-        at = to
-      }
-    }
-
-    if act is :named_traffic | :deal | :new_flights and traffic_shown(tab) != before {
-      expect is_afresh(tab)
-      at += 1
-      pages.truncate(at)
-      pages.push(linked_state(tab))
-    }
-
-    pages[at] = linked_state(tab)
-  }
-
-  for page in reverse [elsewhere] + pages[..at] {
-    tab.back()
-    expect linked_state(tab) == page and is_afresh(tab)
-  }
-}
-
-test "Back starts afresh even if a delay has made the new traffic the same as the old" {
-  tab = open_tab("/")
-  tab.click("Delay Finch by 0:30")
-  before = linked_state(tab)
-  tab.click("Try Morning rush")
-  tab.click("Delay Finch by 0:30")
-  if each(false, true) { move_by_keys(tab, 1, 2) }
-  tab.click("Reveal the best order")
-  tab.back()
-  expect linked_state(tab) == before and is_afresh(tab)
-}
-
-test "Back gives the order that the reader had, though a row or card has been lifted since" {
-  tab = open_tab("/?order=23145678")
-  before = linked_state(tab) + tab.texts(css(".flight"))
-  tab.click("Try Flying club")
-  tab.click(handle(each("#board", "#challenge"), 1))
-  tab.back()
-  expect linked_state(tab) + tab.texts(css(".flight")) == before and lifted(tab) == 0
 }

@@ -68,3 +68,8 @@ pub fn notices(tab: BrowserTab) -> List<Text> { tab.texts(css(".notice")) }
 pub fn notice_of(value: Str) -> Text {
   "This link asks for traffic “{value}”, which doesn’t exist. You’re seeing Morning rush."
 }
+
+// All that an address is meant to keep.
+pub fn linked_state(tab: BrowserTab) -> List<Text> {
+  [title(tab)] + tab.texts(css(".notice, .strip, .limit h3"))
+}

@@ -1,11 +1,13 @@
 import random
-import test_tabs { BrowserTab, css, wait }
+import test_tabs { BrowserTab, css, open_tab, wait }
 
 import ./gestures {
   Device, hold, let_go, lift, move_to, nudge, open_on, press, press_at, put_down, scroll_to,
   scrolled,
 }
-import ./helpers { board_button, delay_button, first_come, handle, lifted, names, times, title }
+import ./helpers {
+  board_button, delay_button, first_come, handle, lifted, linked_state, names, times, title,
+}
 
 with test_tabs
 
@@ -283,4 +285,13 @@ test "a drag may end over a dimmed button" {
   move_to(tab, device, box.x + box.width / 2.0, box.y + box.height / 2.0)
   let_go(tab, device)
   expect tab.address() == "/?traffic=morning&order=23451678"
+}
+
+test "Back gives the order that the reader had, though a row or card has been lifted since" {
+  tab = open_tab("/?order=23145678")
+  before = linked_state(tab) + tab.texts(css(".flight"))
+  tab.click("Try Flying club")
+  tab.click(handle(each("#board", "#challenge"), 1))
+  tab.back()
+  expect linked_state(tab) + tab.texts(css(".flight")) == before and lifted(tab) == 0
 }

@@ -97,17 +97,6 @@ test "three long notices leave most of a phone to the figure that the link goes 
     and race.y < 300.0
 }
 
-test "the notice comes back with its address, and goes with it" {
-  tab = open_tab("/?traffic=77.")
-  tab.visit("/?traffic=77.#race")
-  tab.click("Back to Morning rush")
-  expect notices(tab) == []
-  tab.back()
-  expect notices(tab) == [notice_of("77.")]
-  tab.forward()
-  expect notices(tab) == []
-}
-
 test "the notice is in view without scrolling, even if the link goes to a figure" {
   set_time_limit(120s)
   width = each(390, 1200)

@@ -1,10 +1,7 @@
 import test_tabs { BrowserTab, css, open_tab, wait }
 
 import ./gestures { hold, hold_by_keys, hold_first_row_over_third, move_by_keys, open_on }
-import ./helpers {
-  board_button, delay_button, figures, first_come, handle, lifted, names, notices, ready_times,
-  times, title, verdict,
-}
+import ./helpers { board_button, delay_button, figures, first_come, handle, lifted, names, notices, ready_times, times, title, verdict }
 
 with test_tabs
 
