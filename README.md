@@ -150,7 +150,7 @@ The search is also compared with a slow model that tries every order.
 - site/src/rules/ has the rules and their claims, with no state or views. Start at schedule.stet, search.stet, puzzle.stet, delay.stet and link.stet.
 - site/src/lesson.stet keeps the reader's `Puzzle` in step with the address, and site/src/app.stet has the essay.
 - site/src/views/ has the figures, with their styles and page tests beside them.
-- site/src/views/lineup.stet wraps extra/sortable's list, which has no setting for when it scrolls or takes the focus. It relies on how that list behaves in the browser, so watch lineup.tests after a change of toolchain.
+- site/src/views/lineup/lineup.stet wraps extra/sortable's list, which has no setting for when it scrolls or takes the focus. It relies on how that list behaves in the browser, so watch the tests beside it after a change of toolchain.
 - test/ has the scripts that try high contrast, links and a held row.
 - proofs/found/ is written by `stet prove`, to save it a long search.
 

@@ -1,9 +1,8 @@
-import random
-import test_tabs { BrowserTab, css, open_tab, wait }
+import test_tabs { BrowserTab, css, open_tab }
 
 import ./rules/helpers as rules_helpers { crowd_word }
-import ./views/gestures { Device, drag_in, hold_by_keys, move_by_keys, open_on }
-import ./views/helpers { board_button, delay_button, figures, limit_button, names }
+import ./views/gestures { Device, move_by_keys, open_on }
+import ./views/helpers { delay_button, figures, names }
 
 with test_tabs
 
@@ -20,51 +19,6 @@ test "the whole page fits a small phone, a tablet and a projector" {
     tab.resize(width, 800)
     expect not tab.overflows_horizontally(css("html"))
     for box in tab.bounding_boxes(css("table")) { expect box.x + box.width <= F64(width) }
-  }
-}
-
-test "a finger can move a row, and a touch that's interrupted moves nothing" {
-  tab = open_on(:finger, width: 375, height: 3200, has_motion: true)
-  for is_interrupted in [true, false] {
-    drag_in(tab, :finger, css(".strips"), (150.0, 20.0), (150.0, 75.0))
-    if is_interrupted { tab.cancel_touch() } else { tab.finger_up() }
-    wait(400ms)
-    expect names(tab).starts_with(if is_interrupted { "Condor Wren" } else { "Wren Condor" })
-  }
-}
-
-test "a row that's left lifted doesn't carry over into new traffic" {
-  tab = open_tab("/")
-  hold_by_keys(tab, 1, 2)
-  tab.click("Try Quiet night")
-  expect names(tab) == "Owl Heron Wren Condor Raven Robin Stork Finch"
-  expect tab.texts(css(".strip .when small")).all(change => change == "no change")
-}
-
-// All that a figure says, apart from its buttons. A held row may be anywhere in the document, so
-// this is sorted.
-fn readings(tab: BrowserTab, figure: Str) -> List<Text> {
-  tab.texts(css("{figure} :is(.sortable-row, .score > div, .verdict)")).sorted()
-}
-
-test "in either list, holding a row shows what a drop gives, and changes nothing until then" {
-  set_time_limit(120s)
-  (figure, other) = each(("#board", "#challenge"), ("#challenge", "#board"))
-  var rng = random.new(1)
-  tab = open_tab("/")
-  for _ in 0..16 {
-    tab.click(limit_button(rng.below(8)))
-    (before, elsewhere) = (readings(tab, figure), readings(tab, other))
-    could_undo = tab.is_enabled(board_button("Undo"))
-    (from, to) = (1 + rng.below(8), 1 + rng.below(8))
-    for last_key in ["escape", "space"] {
-      hold_by_keys(tab, from, to, figure: figure)
-      held = readings(tab, figure)
-      expect readings(tab, other) == elsewhere
-      expect tab.is_enabled(board_button("Undo")) == could_undo
-      tab.press(last_key)
-      expect readings(tab, figure) == if last_key == "escape" { before } else { held }
-    }
   }
 }
 

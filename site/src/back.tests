@@ -1,5 +1,5 @@
 // Every test of Back and Forward belongs here, whichever figure it reads. What Back does to a
-// lifted row is in views/lineup.tests.
+// lifted row is in views/lineup/put_back.tests.
 import random
 import test_tabs { BrowserTab, css, open_tab }
 

@@ -8,7 +8,7 @@ import ../rules/order { Order }
 import ../rules/runway { gap_behind }
 import ../words { clock, name_list }
 import ./editor { Editor }
-import ./lineup { Lineup }
+import ./lineup/lineup { Lineup }
 import ./score { Score }
 import ./strip { Strip, StripKey }
 import ./timeline { Axis, RunwayBar, RunwayKey, scale_for }

@@ -1,6 +1,6 @@
 import test_tabs { css, open_tab, wait }
 import ../rules/helpers as rules_helpers { airline_word }
-import ./gestures { hold_first_row_over_third, move_by_keys }
+import ./gestures { move_by_keys }
 import ./helpers { board_button, first_come, moments, names, score, spans, times }
 
 with test_tabs
@@ -65,26 +65,6 @@ test "two aircraft that tie for the worst setback are counted" {
   tab = open_tab("/")
   move_by_keys(tab, 3, 1)
   expect tab.texts(css("#board .score dd"))[8..] == ["1:30", "2 aircraft"]
-}
-
-test "a drag shows its result before the drop, and keeps it afterward" {
-  tab = open_tab("/")
-  hold_first_row_over_third(tab)
-  expect score(tab).starts_with("11:00, 2:00 sooner") and tab.is_disabled(board_button("Undo"))
-  expect tab.name_of(css("#board .runway-bar")) == "Runway time: landing 7:00, wake 3:50, idle 0:10"
-  expect tab.texts(css(".strip .gap small")) == ["1:50", "3:00", "2:00"]
-  tab.pointer_up()
-  expect names(tab) == "Wren Finch Condor Heron Pipit Gull Stork Raven"
-  expect score(tab).starts_with("11:00, 2:00 sooner")
-}
-
-test "a drag that's canceled changes nothing" {
-  tab = open_tab("/")
-  hold_first_row_over_third(tab)
-  tab.press("escape")
-  tab.pointer_up()
-  expect names(tab) == first_come
-  expect score(tab).starts_with("13:00, no change") and tab.is_disabled(board_button("Undo"))
 }
 
 test "Undo takes back one step at a time, even Start over" {

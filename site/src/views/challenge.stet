@@ -8,7 +8,7 @@ import ../rules/traffic { flight_count }
 import ../rules/verdict { is_too_far }
 import ../words { clock, name_list, places }
 import ./board { HistoryButtons }
-import ./lineup { Lineup }
+import ./lineup/lineup { Lineup }
 import ./plane { Plane }
 import ./sharing { Sharing }
 

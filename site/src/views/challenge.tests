@@ -1,8 +1,8 @@
 import random
-import test_tabs { BrowserTab, css, open_tab, wait }
+import test_tabs { BrowserTab, css, open_tab }
 
 import ../rules/helpers as rules_helpers { airline_word }
-import ./gestures { drag_in, hold_by_keys, move_by_keys, open_on }
+import ./gestures { move_by_keys }
 import ./helpers { delay_button, names, verdict }
 
 with test_tabs
@@ -33,67 +33,6 @@ test "those who moved too far, in either direction, are named until the limit al
   expect verdict(tab) == "Promise broken. Raven is too far from its turn."
   tab.click("3 places")
   expect verdict(tab) == "Promise kept. You finish at 9:20, and there’s a faster way."
-}
-
-// Each card's place, name and move, in order of the places that they show.
-fn cards(tab: BrowserTab) -> List<Text> {
-  tab.texts(css(".flight > :is(.place, b, small)")).chunks(3).map(card => card.join(" ")).sorted()
-}
-
-fn expect_condor_held_two_back(tab: BrowserTab) {
-  expect cards(tab)[..4]
-    == ["1 Wren up 1", "2 Finch up 1", "3 Condor back 2, too far", "4 Heron stays"]
-  expect tab.texts(css(".flight.too-far b")) == ["Condor"]
-  expect verdict(tab) == "Promise broken. Condor is too far from its turn."
-}
-
-fn expect_nothing_moved(tab: BrowserTab) {
-  expect tab.texts(css(".flight small")) == List.filled(8, Text("stays"))
-  expect verdict(tab) == "Promise kept. You finish at 13:00, and there’s a faster way."
-  expect tab.is_disabled(css("#challenge button", text: "Undo"))
-}
-
-test "a card that's held by the keys says what dropping it would do, until Escape" {
-  tab = open_tab("/")
-  hold_by_keys(tab, 1, 3, figure: "#challenge")
-  expect_condor_held_two_back(tab)
-  tab.press("escape")
-  expect_nothing_moved(tab)
-}
-
-test "so does one that's held by the mouse" {
-  tab = open_on(:mouse, width: 1280, height: 3600, has_motion: true)
-  drag_in(tab, :mouse, css(".cards"), (60.0, 60.0), (340.0, 60.0))
-  wait(1s)
-  expect_condor_held_two_back(tab)
-  tab.press("escape")
-  tab.pointer_up()
-  expect_nothing_moved(tab)
-}
-
-test "so does one that's held by a finger, until the touch is interrupted" {
-  tab = open_on(:finger, height: 5000, has_motion: true)
-  drag_in(tab, :finger, css(".cards"), (40.0, 60.0), (235.0, 60.0))
-  wait(1s)
-  expect_condor_held_two_back(tab)
-  tab.cancel_touch()
-  expect_nothing_moved(tab)
-}
-
-// Cards are narrowest on a small phone, and where there's first room for eight to a row.
-test "a held card grows to hold its words" {
-  set_time_limit(120s)
-  tab = open_on(:finger, has_motion: true)
-  for width in [320, 390, 833] {
-    tab.resize(width, 6000)
-    card = tab.bounding_boxes(css(".flight"))[0]
-    drag_in(tab, :finger, css(".cards"), (30.0, 60.0), (2.8 * card.width, 60.0))
-    wait(1s)
-    expect_condor_held_two_back(tab)
-    expect tab.bounding_box(css(".too-far")).height <= tab.bounding_box(css(".lifted")).height + 1.0
-    tab.cancel_touch()
-    wait(1s)
-  }
 }
 
 test "three swaps of the cards find the best order, and the timeline follows" {

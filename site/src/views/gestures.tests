@@ -115,3 +115,10 @@ pub fn hold_first_row_over_third(tab: BrowserTab) {
   drag_in(tab, :mouse, css(".strips"), (300.0, 20.0), (300.0, 120.0))
   wait(1s)
 }
+
+// Where the reader is, what they're working on, and what they'd hand in.
+pub fn situation(tab: BrowserTab) -> List<Text> {
+  focus = if tab.count(css(":focus")) == 0 { "" } else { "{tab.bounding_box(css(":focus"))}" }
+  shown = tab.texts(css("h3, .strip, .flight, .lifted, .verdict, .sharing, .controls button"))
+  shown + ["{scrolled(tab).round()}", focus, tab.address(), tab.copied() else ""]
+}

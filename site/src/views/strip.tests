@@ -1,7 +1,10 @@
 import test_tabs { BrowserTab, css, open_tab, wait }
 
-import ./gestures { hold, hold_by_keys, hold_first_row_over_third, move_by_keys, open_on }
-import ./helpers { board_button, delay_button, figures, first_come, handle, lifted, names, notices, ready_times, times, title, verdict }
+import ./gestures { move_by_keys, open_on }
+import ./helpers {
+  board_button, delay_button, figures, first_come, names, notices, ready_times, times, title,
+  verdict,
+}
 
 with test_tabs
 
@@ -35,19 +38,6 @@ test "a delay keeps the order, the limit and the answer, and works them all out 
   expect tab.texts(css(".outcomes .who b"))[0] == "Wren"
   best = tab.texts(css("#answer .figure"))
   expect (best[0], best[4]) == ("9:10", "1:00")
-}
-
-test "Enter and Space both delay, lift nothing, and leave the focus on the button" {
-  tab = open_tab("/?traffic=night")
-  robin = handle("#board", 6)
-  tab.press_in(robin, "tab")
-  tab.press("enter")
-  expect times(tab).ends_with(" 10:30 11:30 14:40") and figures(tab).starts_with("14:40 ")
-  tab.press("space")
-  expect times(tab).ends_with(" 11:00 12:00 15:00") and figures(tab) == "15:00 0:50 7:10 1:20 0:00"
-  expect lifted(tab) == 0 and tab.is_focused(delay_button("Robin"))
-  tab.press_in(robin, "space")
-  expect lifted(tab) == 1
 }
 
 test "Undo takes back delays and moves alike, and Start over resets only the order" {
@@ -134,59 +124,6 @@ test "the essay invites a delay, and says that it can cost a turn" {
   )
 }
 
-test "a tap delays, and a resting finger lifts the row from anywhere but the button" {
-  set_time_limit(120s)
-  tab = open_on(:finger, height: 3200)
-  tab.tap(delay_button("Gull"))
-  expect ready_times(tab) == "0:00 0:10 0:30 1:20 1:40 2:30 2:50 3:20" and names(tab) == first_come
-  expect tab.is_focused(delay_button("Gull"))
-  for part in [".delay", ".ready", ".who", ".lane", ".when"] {
-    hold(tab, :finger, css("#board li:nth-child(6) {part}"), 12.0, 10.0)
-    expect (part, lifted(tab)) == (part, if part == ".delay" { 0 } else { 1 })
-    tab.cancel_touch()
-    wait(400ms)
-  }
-}
-
-test "a mouse that drags from the button lifts nothing, and a double click delays twice" {
-  tab = open_on(:mouse, width: 1280, height: 2600, has_motion: true)
-  tab.hover(delay_button("Condor"))
-  tab.pointer_down()
-  tab.point_at(css(".strips"), 300.0, 120.0)
-  wait(1s)
-  expect lifted(tab) == 0
-  tab.pointer_up()
-  expect names(tab) == first_come and title(tab) == "Morning rush"
-  tab.double_click(delay_button("Condor"))
-  expect names(tab) == first_come and ready_times(tab).starts_with("1:00 0:10 0:30")
-}
-
-test "while a row is lifted the buttons are off, and Tab puts the row back" {
-  tab = open_tab("/")
-  hold_by_keys(tab, 1, 2)
-  expect tab.count(css(".delay[aria-disabled=true]")) == 8
-  tab.press("tab")
-  tab.press("enter")
-  expect names(tab) == first_come and ready_times(tab) == "0:30 0:10 0:30 1:20 1:40 2:00 2:50 3:20"
-}
-
-test "a card that's left lifted isn't moved by a delay" {
-  tab = open_on(:mouse, width: 1280, height: 4000, has_motion: true)
-  hold_by_keys(tab, 1, 2, figure: "#challenge")
-  tab.click(delay_button("Pipit"))
-  expect names(tab) == first_come and ready_times(tab) == "0:00 0:10 0:30 1:20 2:10 2:00 2:50 3:20"
-  expect lifted(tab) == 0
-}
-
-test "taking back a delay during a drag leaves the same aircraft in hand" {
-  tab = open_tab("/")
-  tab.click(delay_button("Condor"))
-  hold_first_row_over_third(tab)
-  tab.fire_event(board_button("Undo"), "click")
-  tab.pointer_up()
-  expect tab.address() == "/?traffic=morning&order=23145678"
-}
-
 test "the button stays under the pointer as the form and the notices go" {
   tab = open_on(:mouse, address: "/?traffic=77.&limit=9", width: each(390, 1200))
   tab.click("Edit this traffic")
@@ -195,17 +132,4 @@ test "the button stays under the pointer as the form and the notices go" {
   tab.click(delay_button("Stork"))
   wait(1s)
   expect (tab.bounding_box(delay_button("Stork")).y - before.y).abs() < 2.0
-}
-
-test "a lifted row's aircraft can vanish with its traffic, and the buttons still work" {
-  tab = open_tab("/?traffic=night")
-  tab.visit("/?traffic=night#board")
-  tab.click("Try Morning rush")
-  hold_by_keys(tab, 5, 6)
-  tab.back()
-  wait(1s)
-  expect names(tab) == "Owl Heron Wren Condor Raven Robin Stork Finch"
-  expect tab.count(css(".delay[aria-disabled=true]")) == 0
-  tab.click(delay_button("Owl"))
-  expect ready_times(tab).starts_with("0:30 1:30")
 }

@@ -4,8 +4,8 @@ import browser
 import page
 import extra/sortable
 
-import ../lesson
-import ../rules/traffic { FlightId }
+import ../../lesson
+import ../../rules/traffic { FlightId }
 
 // A press on a disabled button sends no click, and nor does a finger on a slider.
 const unclickable = ":disabled, [type=range]"
