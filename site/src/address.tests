@@ -5,22 +5,11 @@ import test_tabs { css, open_blank_tab, open_tab, wait }
 import ./rules/helpers as rules_helpers { airline_word }
 import ./views/gestures { hold_by_keys, move_by_keys, open_on }
 import ./views/helpers {
-  board_button, figures, handle, limit_button, linked_state, names, notice_of, notices, times,
-  title, verdict,
+  board_button, figures, handle, linked_state, names, notice_of, notices, times, title, verdict,
 }
+import ./steps { Step, take_step }
 
 with test_tabs
-
-type Step =
-  | try_morning
-  | try_club
-  | deal
-  | open_link
-  | open_mistyped_link
-  | jump_to_figure
-  | back
-  | forward
-  | reload
 
 // The title and the notices that belong with an address.
 fn page_for(address: Str) -> (Text, List<Text>) {
@@ -36,45 +25,30 @@ fn page_for(address: Str) -> (Text, List<Text>) {
 test "however the reader gets to an address, the page shows the traffic that it names, or a notice" {
   set_time_limit(120s)
   var rng = random.new(each(1..=3))
+  steps: List<Step> = [
+    :try_morning, :try_club, :deal,
+    :open_link, :open_mistyped_link, :jump_to_figure,
+    :back, :forward, :reload,
+  ]
   tab = open_tab("/")
 
   // Where the tab is in its history, so that it's never sent past either end.
   var at = 0, newest = 0
   for turn in 1..=40 {
-    step = Step.all[rng.below(Step.all.size)]
+    step = steps[rng.below(steps.size)]
+    if (step == :back and at == 0) or (step == :forward and at == newest) { continue }
     before = title(tab)
+    take_step(tab, step, turn, edit rng)
+    if step == :try_morning { expect tab.address() == "/?traffic=morning" }
     match step {
-      :try_morning => {
-        tab.click(css(".exercises article:nth-child(1) button"))
-        expect tab.address() == "/?traffic=morning"
-      }
-      :try_club => tab.click(css(".exercises article:nth-child(2) button"))
-      :deal => tab.click("Deal new traffic")
-      :open_link | :open_mistyped_link => {
-        tab.visit(if step == :open_link { "/?traffic={turn}" } else { "/?traffic={turn}." })
+      :back => at -= 1
+      :forward => at += 1
+      :reload => {}
+      :try_morning | :try_club | :deal if title(tab) == before => {}
+      else => {
         at += 1
         newest = at
       }
-      :jump_to_figure => {
-        tab.visit("{tab.address().cut('#').0}#figure-{turn}")
-        at += 1
-        newest = at
-      }
-      :back if at > 0 => {
-        tab.back()
-        at -= 1
-      }
-      :forward if at < newest => {
-        tab.forward()
-        at += 1
-      }
-      :back | :forward => continue
-      :reload => tab.reload()
-    }
-
-    if step is :try_morning | :try_club | :deal and title(tab) != before {
-      at += 1
-      newest = at
     }
 
     expect (title(tab), notices(tab)) == page_for(tab.address())
@@ -132,43 +106,23 @@ test "a change moves neither the page nor the focus, even as a notice goes" {
   expect (tab.bounding_box(css("#challenge")).y - top).abs() < 1.0
 }
 
-type Change = move | delay | undo | limit | edit_traffic | other_traffic | bad_link | jump | back
-
 test "whatever the reader does, the address opens the same page for someone else" {
   set_time_limit(180s)
   var rng = random.new(each(1..=2))
+  steps: List<Step> = [
+    :move, :delay, :undo, :limit,
+    :write_time, :try_one_of(4),
+    :open_link_with_a_bad_part, :jump_to_figure, :back,
+  ]
   tab = open_tab("/?traffic=0&order=0&limit=00")
   teacher = open_blank_tab(browser: "teacher")
   var depth = 0
   for turn in 1..=30 {
-    match Change.all[rng.below(Change.all.size)] {
-      :move => move_by_keys(tab, 1 + rng.below(3), 1 + rng.below(3))
-      :delay => tab.click(css("#board li:nth-child({1 + rng.below(8)}) .delay"))
-      :undo if tab.is_enabled(board_button("Undo")) => tab.click(board_button("Undo"))
-      :limit => tab.click(limit_button(rng.below(4)))
-      :edit_traffic => {
-        tab.click("Edit this traffic")
-        tab.type("Ready time {1 + rng.below(8)}", "{rng.below(3)}:00")
-        tab.click("Use this traffic")
-      }
-      :other_traffic => tab.click(css(".exercises article:nth-child({1 + rng.below(4)}) button"))
-      :bad_link => {
-        tab.visit(
-          "/?{["traffic", "ORDER", "Limit"][rng.below(3)]}=%23+{turn}&order=87654321&limit=2"
-        )
-        depth += 1
-      }
-      :jump => {
-        tab.visit("{tab.address().cut('#').0}#figure-{turn}")
-        depth += 1
-      }
-      :back if depth > 0 => {
-        tab.back()
-        depth -= 1
-      }
-      :undo | :back => continue
-    }
-
+    step = steps[rng.below(steps.size)]
+    if step == :back and depth == 0 { continue }
+    take_step(tab, step, turn, edit rng)
+    if step is :open_link_with_a_bad_part | :jump_to_figure { depth += 1 }
+    if step == :back { depth -= 1 }
     teacher.visit(tab.address())
     teacher.reload()
     expect linked_state(teacher) == linked_state(tab)

@@ -5,8 +5,9 @@ import test_tabs { BrowserTab, css, open_tab }
 
 import ./views/gestures { move_by_keys }
 import ./views/helpers {
-  board_button, delay_button, figures, limit_button, linked_state, names, notice_of, notices, title,
+  board_button, delay_button, figures, linked_state, names, notice_of, notices, title,
 }
+import ./steps { Step, take_step }
 
 with test_tabs
 
@@ -127,20 +128,6 @@ test "the notice comes back with its address, and goes with it" {
   expect notices(tab) == []
 }
 
-type Act =
-  | move
-  | delay
-  | undo
-  | start_over
-  | limit
-  | toggle_answer
-  | named_traffic
-  | deal
-  | new_flights
-  | same_flights
-  | back
-  | forward
-
 // The title, and the flights in no particular order.
 fn traffic_shown(tab: BrowserTab) -> List<Text> {
   flights = tab.texts(css(".strip :is(.who, .ready)")).chunks(2).map(parts => parts.join(" "))
@@ -150,41 +137,34 @@ fn traffic_shown(tab: BrowserTab) -> List<Text> {
 test "Back and Forward go through just what the reader had at each change of traffic" {
   set_time_limit(180s)
   var rng = random.new(each(1..=3))
+  steps: List<Step> = [
+    :move, :delay, :undo, :start_over, :limit, :toggle_answer,
+    :try_one_of(2), :deal_by_key, :write_name, :write_nothing,
+    :back, :forward,
+  ]
   tab = open_tab("/?traffic=77&limit=7")
   elsewhere = linked_state(tab)
   tab.visit("/")
 
   // A plain model of the tab's history, which has a page for each traffic that was chosen.
   var pages: List<List<Text>> = [linked_state(tab)], at = 0
-  for _ in 0..40 {
-    act = Act.all[rng.below(Act.all.size)]
-    before = traffic_shown(tab)
-    match act {
-      :move => move_by_keys(tab, 1 + rng.below(3), 1 + rng.below(3))
-      :delay => tab.click(css("#board li:nth-child({1 + rng.below(8)}) .delay"))
-      :undo | :start_over => {
-        button = board_button(if act == :undo { "Undo" } else { "Start over" })
-        if tab.is_enabled(button) { tab.click(button) }
-      }
-      :limit => tab.click(limit_button(rng.below(4)))
-      :toggle_answer => tab.click(css(".verdict + button"))
-      :named_traffic => tab.click(css(".exercises article:nth-child({1 + rng.below(2)}) button"))
-      :deal => tab.press_in("Deal new traffic", "enter")
-      :new_flights | :same_flights => {
-        tab.click("Edit this traffic")
-        if act == :new_flights { tab.type("Name {1 + rng.below(8)}", "N{rng.below(1000)}") }
-        tab.click("Use this traffic")
-      }
-      :back | :forward => {
-        to = if act == :back { at - 1 } else { at + 1 }
-        page = pages.get(to) else continue
-        if act == :back { tab.back() } else { tab.forward() }
-        expect linked_state(tab) == page and is_afresh(tab)
-        at = to
-      }
+  for turn in 1..=40 {
+    step = steps[rng.below(steps.size)]
+    to = match step {
+      :back => at - 1
+      :forward => at + 1
+      else => at
     }
 
-    if act is :named_traffic | :deal | :new_flights and traffic_shown(tab) != before {
+    if not (0 <= to < pages.size) { continue }
+    before = traffic_shown(tab)
+    take_step(tab, step, turn, edit rng)
+    if to != at {
+      expect linked_state(tab) == pages[to] and is_afresh(tab)
+      at = to
+    }
+
+    if step is :try_one_of(_) | :deal_by_key | :write_name and traffic_shown(tab) != before {
       expect is_afresh(tab)
       at += 1
       pages.truncate(at)
