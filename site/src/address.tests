@@ -4,9 +4,7 @@ import test_tabs { css, open_blank_tab, open_tab, wait }
 
 import ./rules/helpers as rules_helpers { airline_word }
 import ./views/gestures { hold_by_keys, move_by_keys, open_on }
-import ./views/helpers {
-  board_button, figures, handle, linked_state, names, notice_of, notices, times, title, verdict,
-}
+import ./views/helpers { board_button, figures, handle, linked_state, names, notice_of, notices, times, title, verdict }
 import ./steps { Step, take_step }
 
 with test_tabs

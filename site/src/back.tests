@@ -1,9 +1,9 @@
 // Every test of Back and Forward belongs here, whichever figure it reads. What Back does to a
 // lifted row is in views/lineup/put_back.tests.
 import random
-import test_tabs { BrowserTab, css, open_tab }
+import test_tabs { BrowserTab, css, open_tab, wait }
 
-import ./views/gestures { move_by_keys }
+import ./views/gestures { move_by_keys, open_on, press, scroll_to, scrolled }
 import ./views/helpers {
   board_button, delay_button, figures, linked_state, names, notice_of, notices, title,
 }
@@ -52,6 +52,34 @@ test "Back from a deal gives the flights, order and limit from before it, and Fo
   tab.forward()
   expect (title(tab), tab.texts(css(".strip"))) == dealt
   expect tab.is_visible("Nobody moves more than 4 places")
+}
+
+test "named traffic is a step even from custom flights that match it, and Back returns to the press" {
+  flights =
+    "Condor.S.0-Wren.L.10-Finch.L.30-Heron.H.80-Pipit.L.100-Gull.M.120-Stork.H.170-Raven.M.200"
+  tab = open_on(:mouse, address: "/?traffic={flights}&order=21345678")
+  expect title(tab) == "Custom traffic" and figures(tab).starts_with("13:10 ")
+  scroll_to(tab, "Try Morning rush")
+  at_the_press = scrolled(tab)
+  press(tab, :mouse, "Try Morning rush")
+  expect title(tab) == "Morning rush" and figures(tab).starts_with("13:00 ")
+  expect tab.address() == "/?traffic=morning" and scrolled(tab) < at_the_press
+  tab.back()
+  wait(100ms)
+  expect title(tab) == "Custom traffic" and figures(tab).starts_with("13:10 ")
+  expect scrolled(tab) == at_the_press
+}
+
+test "a change after Back belongs to that step, and leaves Forward as it was" {
+  tab = open_tab("/")
+  tab.click("Try Flying club")
+  tab.click("Try Quiet night")
+  tab.back()
+  tab.click("3 places")
+  tab.forward()
+  expect title(tab) == "Quiet night" and tab.is_visible("Nobody moves more than 1 place")
+  tab.back()
+  expect title(tab) == "Flying club" and tab.is_visible("Nobody moves more than 3 places")
 }
 
 test "Back starts afresh even if a delay has made the new traffic the same as the old" {

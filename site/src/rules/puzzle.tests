@@ -96,3 +96,18 @@ test "Undo goes back through the moves and delays since the traffic was chosen" 
     expect Link.from_query(puzzle.link().query()) == puzzle.link()
   }
 }
+
+test "Undo keeps the last 1,000 steps" {
+  var puzzle = Puzzle(Link.to(:morning))
+  for _ in 0..1001 {
+    order = puzzle.yours.order
+    puzzle.set_order(order.moved(order.ids[0], 1))
+  }
+
+  for _ in 0..1000 {
+    expect puzzle.can_undo()
+    puzzle.take_back()
+  }
+
+  expect not puzzle.can_undo() and puzzle.link().query() == "traffic=morning&order=21345678"
+}

@@ -145,6 +145,19 @@ test "each wrong field says why, the first gets the focus, and nothing is applie
   expect tab.address().ends_with("-Gull.M.120-Stork.H.170-Raven.M.1200")
 }
 
+test "nothing is marked until the form is refused, and then the marks follow the typing" {
+  tab = open_tab("/")
+  tab.click("Edit this traffic")
+  tab.type("Name 3", "Wren")
+  expect complaints(tab) == []
+  tab.click("Use this traffic")
+  expect complaints(tab) == ["Name 3: Row 2 has this name too. Capitals don’t make it different."]
+  tab.type("Name 2", "Lark")
+  expect complaints(tab) == []
+  tab.type("Ready time 5", "1:5")
+  expect complaints(tab) == ["Ready time 5: {not_a_time}"] and title(tab) == "Morning rush"
+}
+
 test "Cancel discards the form, and so does other traffic, but a move doesn't" {
   set_time_limit(120s)
   tab = open_tab("/?traffic=club")

@@ -1,5 +1,7 @@
 import test_tabs { css, open_tab }
 
+import ./helpers { score }
+
 test "the chart is covered at first, and then prices every limit" with test_tabs {
   tab = open_tab("/")
   expect tab.count(css(".chart")) == 0
@@ -43,4 +45,19 @@ test "a looser limit can be no faster, and yet fairer" {
   ]
   expect reading(prices, 2)
     == "Allowing 2 places instead of 1 saves no more time, and the worst setback falls from 1:30 to 0:30."
+}
+
+test "uncovering the chart reveals the answer, and hiding the answer covers it again"
+    with test_tabs {
+  tab = open_tab("/?traffic=4276&limit=6")
+  tab.click("Uncover the chart")
+  expect score(tab, figure: "#answer").starts_with("8:10, 0:10 sooner, ")
+  expect score(tab, figure: "#answer").ends_with(", 7:10, Swan")
+  expect tab.texts(css(".reading")) == [
+    "Allowing 6 places instead of 5 saves 0:10 more, and the worst setback grows from 0:00 to 7:10.",
+  ]
+  expect tab.count(css("#race .lane")) == 3
+  tab.click("Hide the best order")
+  expect tab.count(css(".chart, #answer")) == 0 and tab.is_visible("Uncover the chart")
+  expect tab.count(css("#race .lane")) == 2
 }

@@ -55,6 +55,18 @@ test "changing an order in the middle of a race rewinds it" {
   expect timer(tab) == "0:00" and tab.is_visible("Play")
 }
 
+test "the race rewinds only when one of its own runways changes" {
+  tab = open_tab("/")
+  tab.type("Clock", "300")
+  tab.click("3 places")
+  for button in ["Reveal the best order", "2 places", "Delay Raven by 0:30"] {
+    expect timer(tab) == "5:00"
+    tab.click(button)
+    expect timer(tab) == "0:00"
+    tab.type("Clock", "300")
+  }
+}
+
 test "an aircraft reaches the runway at its landing time" {
   tab = open_tab("/")
   tab.type("Clock", "360")

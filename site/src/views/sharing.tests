@@ -2,6 +2,7 @@ import test_tabs { BrowserTab, open_tab }
 
 import ../rules/helpers as rules_helpers { airline_word }
 import ./gestures { move_by_keys }
+import ./helpers { delay_button }
 
 with test_tabs
 
@@ -30,4 +31,15 @@ test "neither link has a bad value, which stays in the address" {
   tab = open_tab("/?traffic=77.&order=1234&limit=9&x=1")
   expect copied_by(tab, each("Copy my answer", "Copy the exercise")) == "/?traffic=morning"
   expect tab.address() == "/?traffic=77.&order=1234&limit=9&x=1"
+}
+
+test "“Copied” outlasts revealing the answer but not a delay, which the next link then has" {
+  tab = open_tab("/?traffic=club&order=21345678&limit=2")
+  tab.click("Copy my answer")
+  tab.click("Reveal the best order")
+  expect tab.is_visible("Copied")
+  tab.click(delay_button("Robin"))
+  expect not tab.is_visible("Copied")
+  expect copied_by(tab, "Copy the exercise")
+    == "/?traffic=Condor.S.0-Wren.L.30-Gull.M.50-Finch.L.80-Pipit.L.120-Raven.M.180-Heron.H.200-Robin.L.270&limit=2"
 }

@@ -69,6 +69,17 @@ test "a delay clears the notices and the form, and other traffic still starts af
   expect ready_times(tab).ends_with(" 2:50 3:20") and tab.is_disabled(board_button("Undo"))
 }
 
+test "taking back a delay discards the form too, and doesn't bring back the notices" {
+  tab = open_tab("/?traffic=77.&limit=9")
+  expect notices(tab).size == 2
+  tab.click(delay_button("Finch"))
+  tab.click("Edit this traffic")
+  expect tab.is_visible("Use this traffic")
+  tab.click(board_button("Undo"))
+  expect title(tab) == "Morning rush" and not tab.is_visible("Use this traffic")
+  expect notices(tab) == [] and tab.address() == "/?traffic=morning"
+}
+
 test "the form opens with the delay in it, and new flights from it start afresh" {
   tab = open_tab("/")
   tab.click(delay_button("Condor"))

@@ -2,13 +2,8 @@
 import random
 import test_tabs { css, open_tab, wait }
 
-import ../gestures {
-  Device, hold, hold_by_keys, let_go, lift, move_to, open_on, press, press_at, put_down, scroll_to,
-  scrolled, situation,
-}
-import ../helpers {
-  board_button, delay_button, figures, first_come, handle, lifted, names, ready_times, times, title,
-}
+import ../gestures { Device, hold, hold_by_keys, let_go, lift, move_to, open_on, press, press_at, put_down, scroll_to, scrolled, situation }
+import ../helpers { board_button, delay_button, figures, first_come, handle, lifted, names, ready_times, times, title }
 
 with test_tabs
 
