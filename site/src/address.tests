@@ -4,7 +4,9 @@ import test_tabs { css, open_blank_tab, open_tab, wait }
 
 import ./rules/helpers as rules_helpers { airline_word }
 import ./views/gestures { hold_by_keys, move_by_keys, open_on }
-import ./views/helpers { board_button, figures, handle, linked_state, names, notice_of, notices, times, title, verdict }
+import ./views/helpers {
+  board_button, figures, handle, linked_state, names, notice_of, notices, times, title, verdict,
+}
 import ./steps { Step, take_step }
 
 with test_tabs
@@ -87,6 +89,20 @@ test "every change rewrites the address, but a held row doesn't" {
   // None of that was a step for Back.
   tab.back()
   expect tab.address() == "/?traffic=night"
+}
+
+test "a change drops other keys and the figure, but the answer and an unchanged form don't" {
+  opened = "/?traffic=club&x=1#race"
+  (buttons, address) = each(
+    (["Reveal the best order", "1 place"], "/?traffic=club"),
+    (["Reveal the best order", "Back to Flying club"], "/?traffic=club"),
+    (["Reveal the best order", "Hide the best order"], opened),
+    (["Edit this traffic", "Use this traffic"], opened),
+  )
+
+  tab = open_tab(opened)
+  for button in buttons { tab.click(button) }
+  expect tab.address() == address
 }
 
 test "a change moves neither the page nor the focus, even as a notice goes" {

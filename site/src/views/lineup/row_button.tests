@@ -2,8 +2,13 @@
 import random
 import test_tabs { css, open_tab, wait }
 
-import ../gestures { Device, hold, hold_by_keys, let_go, lift, move_to, open_on, press, press_at, put_down, scroll_to, scrolled, situation }
-import ../helpers { board_button, delay_button, figures, first_come, handle, lifted, names, ready_times, times, title }
+import ../gestures {
+  Device, hold, hold_by_keys, let_go, lift, move_to, open_on, press, press_at, put_down, scroll_to,
+  scrolled, situation,
+}
+import ../helpers {
+  board_button, delay_button, figures, first_come, handle, lifted, names, ready_times, times, title,
+}
 
 with test_tabs
 
@@ -108,6 +113,16 @@ test "however a dimmed button is pressed, nothing changes, and the keys still dr
     wait(1s)
     expect lifted(tab) == 0 and tab.texts(css(".strip")).sorted() == held
   }
+}
+
+test "to a lifted card, a row's dimmed button is just somewhere outside its list" {
+  address = "/?traffic=A.S.0-B.L.9-C.H.9-D.L.40-E.M.70-F.L.99-G.H.1171-H.L.1200"
+  tab = open_on(:mouse, address: address)
+  hold_by_keys(tab, 1, 2, figure: "#challenge")
+  scroll_to(tab, delay_button("H"))
+  expect lifted(tab) == 1
+  press_at(tab, :mouse, delay_button("H"))
+  expect lifted(tab) == 0 and tab.address() == address
 }
 
 test "a drag may end over a dimmed button" {
