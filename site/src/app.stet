@@ -3,9 +3,10 @@ import site
 
 import ./lesson
 import ./views/answer { Answer }
-import ./views/board { Board, go_to_board }
+import ./views/board { Board }
 import ./views/challenge { Challenge }
 import ./views/exercises { Exercises }
+import ./views/jump { go_to_board }
 import ./views/notice { Notices }
 import ./views/opening { Opening }
 import ./views/pair { PairFigure }

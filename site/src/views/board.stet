@@ -4,10 +4,10 @@ import ../lesson
 import ../rules/custom { latest_ready }
 import ../rules/delay { can_delay }
 import ../rules/landing { landings }
-import ../rules/order { Order }
 import ../rules/runway { gap_behind }
 import ../words { clock, name_list }
 import ./editor { Editor }
+import ./history_buttons { HistoryButtons }
 import ./lineup/lineup { Lineup }
 import ./score { Score }
 import ./strip { Strip, StripKey }
@@ -58,11 +58,6 @@ pub view Board() {
   </figure>
 }
 
-pub fn go_to_board() {
-  Window.focus("board")
-  Window.scroll_to("board")
-}
-
 // Says why a row's button has stopped working.
 view DelayLimit() {
   live stuck = lesson.traffic.flights.filter(flight => not can_delay(flight))
@@ -106,14 +101,4 @@ view Toolbar() {
     <HistoryButtons/>
   </div>
   if @is_editing { <Editor on.close={close_form()}/> }
-}
-
-pub view HistoryButtons() {
-  <button disabled={not lesson.can_undo} on.click={lesson.take_back()}>"Undo"</button>
-  <button
-    disabled={lesson.order == Order.first_come()}
-    on.click={lesson.set_order(Order.first_come())}
-  >
-    "Start over"
-  </button>
 }

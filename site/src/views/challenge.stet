@@ -7,7 +7,7 @@ import ../rules/schedule { Schedule }
 import ../rules/traffic { flight_count }
 import ../rules/verdict { is_too_far }
 import ../words { clock, name_list, places }
-import ./board { HistoryButtons }
+import ./history_buttons { HistoryButtons }
 import ./lineup/lineup { Lineup }
 import ./plane { Plane }
 import ./sharing { Sharing }

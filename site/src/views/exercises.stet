@@ -2,7 +2,7 @@
 import ../lesson
 import ../rules/scenario { Scenario, deal_count }
 import ../rules/traffic { flight_count }
-import ./board { go_to_board }
+import ./jump { go_to_board }
 import ./plane { Plane }
 
 pub view Exercises() {

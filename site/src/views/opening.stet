@@ -1,5 +1,5 @@
 import ../rules/wake { Weight }
-import ./board { go_to_board }
+import ./jump { go_to_board }
 import ./plane { Plane }
 
 // The title, over a picture of three aircraft on their way to a runway.
