@@ -1,29 +1,21 @@
 // The reader's timeline, with a row for each flight that can be dragged to another place.
-import extra/sortable
 import ../lesson
 import ../rules/custom { latest_ready }
 import ../rules/delay { can_delay }
-import ../rules/landing { landings }
 import ../rules/runway { gap_behind }
 import ../words { clock, name_list }
 import ./editor { Editor }
 import ./history_buttons { HistoryButtons }
-import ./lineup/lineup { Lineup }
+import ./lineup/lineup { Lineup, reordering }
 import ./score { Score }
 import ./strip { Strip, StripKey }
 import ./timeline { Axis, RunwayBar, RunwayKey, scale_for }
 
 pub view Board() {
-  live rows = sortable.board(
-    [lesson.order.ids],
-    id => lesson.name_of(id),
-    id => lesson.name_of(id),
-    on.move: lesson.move(value.id, value.to.index),
-  )
+  live rows = reordering(:down)
 
   // While a row is held, everything here shows what dropping it would do.
-  live shown = lesson.preview(@rows.planned)
-  live landed = landings(@shown)
+  live shown = @rows.schedule
 
   // The axis never gets shorter than first come, first served, so that a saving shows as empty
   // room.
@@ -37,15 +29,14 @@ pub view Board() {
         <small>"Aircraft"</small><small class="ready">"Ready"</small>
         <Axis scale={@scale}/><small class="when">"Lands at"</small>
       </div>
-      <Lineup board={@rows} label="Landing order" class="strips">
-        view row(id) {
-          place = @shown.order.place_of(id)
+      <Lineup order={@rows} label="Landing order" class="strips">
+        view row(landing) {
           <Strip
-            landing={@landed[place]}
-            gap={gap_behind(@shown, place)}
+            landing={landing}
+            gap={gap_behind(@shown, landing.place)}
             scale={@scale}
-            is_any_lifted={@rows.holding is not none}
-            on.delay={lesson.delay(@landed[place].flight.name)}
+            is_any_lifted={@rows.is_any_lifted}
+            on.delay={lesson.delay(landing.flight.name)}
           />
         }
       </Lineup>

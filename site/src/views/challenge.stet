@@ -1,29 +1,21 @@
 // The reader picks a limit, and tries to find the best order that keeps it.
-import extra/sortable
 import ../lesson
-import ../rules/landing { Landing, landings }
+import ../rules/landing { Landing }
 import ../rules/order { allowed_counts }
 import ../rules/schedule { Schedule }
 import ../rules/traffic { flight_count }
 import ../rules/verdict { is_too_far }
 import ../words { clock, name_list, places }
 import ./history_buttons { HistoryButtons }
-import ./lineup/lineup { Lineup }
+import ./lineup/lineup { Lineup, reordering }
 import ./plane { Plane }
 import ./sharing { Sharing }
 
 pub view Challenge() {
-  live cards = sortable.board(
-    [lesson.order.ids],
-    id => lesson.name_of(id),
-    id => lesson.name_of(id),
-    flow: :across,
-    on.move: lesson.move(value.id, value.to.index),
-  )
+  live cards = reordering(:across)
 
   // While a card is held, the cards and the verdict show what dropping it would do.
-  live shown = lesson.preview(@cards.planned)
-  live landed = landings(@shown)
+  live shown = @cards.schedule
 
   <figure id="challenge" class="scope dark">
     <LimitPicker/>
@@ -34,8 +26,8 @@ pub view Challenge() {
       </hgroup>
       <HistoryButtons/>
     </div>
-    <Lineup board={@cards} label="Your order" class="cards">
-      view row(id) { <Card landing={@landed[@shown.order.place_of(id)]}/> }
+    <Lineup order={@cards} label="Your order" class="cards">
+      view row(landing) { <Card landing={landing}/> }
     </Lineup>
     <div class="toolbar">
       <Verdict schedule={@shown}/>

@@ -5,6 +5,7 @@ import page
 import extra/sortable
 
 import ../../lesson
+import ../../rules/landing { Landing, landings }
 import ../../rules/traffic { FlightId }
 
 // A press on a disabled button sends no click, and nor does a finger on a slider.
@@ -13,7 +14,25 @@ const unclickable = ":disabled, [type=range]"
 // How many pixels are left beyond the list's end, when a drag has scrolled to it.
 const margin = 16.0
 
-pub view Lineup(board: sortable.board<FlightId, Text>, label: Str, row: view(FlightId), ...ul) {
+// The reader's order, as one list has it. A drop changes it for the whole page.
+pub helper reordering(flow: sortable.Flow) {
+  pub live board = sortable.board(
+    [lesson.order.ids],
+    id => lesson.name_of(id),
+    id => lesson.name_of(id),
+    flow: flow,
+    on.move: lesson.move(value.id, value.to.index),
+  )
+
+  pub live is_any_lifted = @board.holding is not none
+
+  // While a row is held, this is what dropping it would give.
+  pub live schedule = lesson.preview(@board.planned)
+}
+
+pub view Lineup(order: reordering, label: Str, row: view(Landing), ...ul) {
+  live landed = landings(order.schedule)
+
   var list: HTMLElement? = none
   var is_focus_elsewhere = false
 
@@ -21,7 +40,7 @@ pub view Lineup(board: sortable.board<FlightId, Text>, label: Str, row: view(Fli
   var settled = 0.0
 
   // It was lifted by a click, a tap or a key, and isn't being dragged.
-  live is_left_lifted = board.holding is not none and not board.is_pressed
+  live is_left_lifted = order.board.holding is not none and not order.board.is_pressed
 
   // The list starts to listen for clicks when a row is lifted, so this hears each one first.
   fn listen(list: HTMLElement) {
@@ -76,7 +95,7 @@ pub view Lineup(board: sortable.board<FlightId, Text>, label: Str, row: view(Fli
   // At each frame, the list scrolls the page toward an edge that a row is held at, without end.
   // This takes back what goes past the list, before the frame is shown.
   task stop_at_the_end_of_the_list {
-    run while board.is_pressed and @list is some(list)
+    run while order.board.is_pressed and @list is some(list)
 
     @settled = window.scroll_y
     window.on_scroll(_ => @settled = window.scroll_y)
@@ -90,10 +109,9 @@ pub view Lineup(board: sortable.board<FlightId, Text>, label: Str, row: view(Fli
   }
 
   <sortable.Column
-    board={board}
+    board={order.board}
     index={0}
     label={label}
-    row={row}
     class.still={keep_still.running}
     inert={keep_still.running and @is_focus_elsewhere}
     on.mount={
@@ -101,7 +119,9 @@ pub view Lineup(board: sortable.board<FlightId, Text>, label: Str, row: view(Fli
       listen(element)
     }
     ...
-  />
+  >
+    view row(id) { row(@landed[order.schedule.order.place_of(id)]) }
+  </sortable.Column>
 }
 
 // Where the page is scrolled to when the list's top just shows, below any notices, and when its

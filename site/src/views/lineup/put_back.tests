@@ -2,7 +2,10 @@
 import random
 import test_tabs { css, open_tab, wait }
 
-import ../gestures { Device, hold, hold_by_keys, let_go, lift, move_to, nudge, open_on, press, press_at, scroll_to, situation }
+import ../gestures {
+  Device, hold, hold_by_keys, let_go, lift, move_to, nudge, open_on, press, press_at, scroll_to,
+  situation,
+}
 import ../helpers { delay_button, first_come, handle, lifted, linked_state, names, ready_times }
 
 with test_tabs
