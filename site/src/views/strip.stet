@@ -2,6 +2,7 @@ import ../rules/delay { can_delay, delay_seconds }
 import ../rules/landing { Landing, direction }
 import ../rules/wake { shortest_gap }
 import ../words { clock, difference }
+import ./lineup/row_button { RowButton }
 import ./plane { Plane }
 import ./timeline { Scale }
 
@@ -10,8 +11,9 @@ pub view Strip(landing: Landing, gap: Int, scale: Scale, is_any_lifted: Bool, on
   flight = landing.flight
   touchdown = scale.percent(landing.time)
 
-  // A lifted row has to be placed or put back before anyone is delayed.
-  is_off = is_any_lifted or not can_delay(flight)
+  // A lifted row has to be placed or put back before anyone is delayed. What a dimmed button does
+  // is in lineup/row_button.stet.
+  is_dimmed = is_any_lifted or not can_delay(flight)
 
   <div class="strip board-row">
     <div class="who weight-{flight.weight.name}">
@@ -20,17 +22,14 @@ pub view Strip(landing: Landing, gap: Int, scale: Scale, is_any_lifted: Bool, on
     </div>
     // The lane says this to a screen reader.
     <span class="ready" aria-hidden="true">{clock(flight.ready)}</span>
-    // With `disabled`, the press that reaches the latest time would lose the focus. The row mustn't
-    // hear a press, or a drag or a resting finger would lift it.
-    <button
+    <RowButton
       class="delay"
       aria-label="Delay {flight.name} by {clock(delay_seconds)}"
-      aria-disabled={is_off}
-      on.pointerdown={event.stop_propagation()}
-      on.click={if not is_off { on.delay() }}
+      is_dimmed={is_dimmed}
+      on.press={on.delay()}
     >
       "+{clock(delay_seconds)}"
-    </button>
+    </RowButton>
     // Each row starts to slide a little after the one above, so a delay is seen passing down.
     <div
       class="lane"
