@@ -34,9 +34,7 @@ pub live best = @current.best
 task follow_address {
   loop {
     await Window.wait_for(["popstate"])
-
-    // Comparing the traffic wouldn't do, since delays can make the new the same as the old.
-    if @left_behind.has(router.url) { @current = Puzzle(@linked) } else { @current.follow(@linked) }
+    @current.follow(@linked, @left_behind.has(router.url))
   }
 }
 

@@ -66,15 +66,15 @@ pub fn Puzzle.link(self) -> Link {
   Link.to(@scenario, order: @yours.order, limit: @limit, unknown: @unknown)
 }
 
-// Shows what the address holds after Back or Forward. On the same traffic, that's one more change,
-// which Undo can take back.
-pub fn Puzzle.follow(edit self, link: Link) {
+// Shows what the address holds after Back or Forward. It starts afresh for other traffic, and at an
+// address that `was_left` by choosing new traffic, since delays may have made the new the same as
+// the old. Otherwise it's one more change, which Undo can take back.
+pub fn Puzzle.follow(edit self, link: Link, was_left: Bool) {
   claim @link() == link
-  claim if link == old @link() { identical(self, old self) }
-  claim if link.scenario != old @scenario { not @is_revealed and not @can_undo() }
+  claim if link == old @link() and not was_left { identical(self, old self) }
+  claim if link.scenario != old @scenario or was_left { not @is_revealed and not @can_undo() }
 
-  if link == @link() { return }
-  if link.scenario != @scenario {
+  if was_left or link.scenario != @scenario {
     self = Puzzle(link)
   } else {
     @set_order(link.order)
