@@ -2,10 +2,9 @@
 import router
 import extra/sortable { Move }
 
-import ./rules/custom { Custom }
 import ./rules/link { Link }
 import ./rules/order { Limit, Order }
-import ./rules/puzzle { Puzzle }
+import ./rules/puzzle { Change, Puzzle }
 import ./rules/scenario { Scenario }
 import ./rules/schedule { Schedule }
 import ./rules/traffic { FlightId, Place }
@@ -42,7 +41,17 @@ fn address() -> Href {
   safe_href("?{@current.link().query()}") else panic("a query is a safe link")
 }
 
-fn rewrite_address() { router.replace(address()) }
+// Every change that's made on the page goes through here, which keeps the address in step with it.
+fn make(change: Change) {
+  match @current.apply(change) {
+    :leave => {}
+    :rewrite => router.replace(address())
+    :add_step => {
+      @left_behind.add(router.url)
+      router.step(address())
+    }
+  }
+}
 
 // Rows and cards are known by their aircraft's names, which last through a delay. Keyed by id, the
 // row that has the focus could turn into another aircraft's.
@@ -58,41 +67,16 @@ pub fn preview(planned: Move<Text>?) -> Schedule {
 
 pub fn verdict(tried: Order) -> Verdict { verdict_on(@current, tried) }
 
-pub fn set_order(next: Order) {
-  @current.set_order(next)
-  rewrite_address()
-}
+pub fn choose(next: Scenario) { make(:choose(next)) }
+
+pub fn set_limit(places: Limit) { make(:set_limit(places)) }
+
+pub fn toggle_answer() { make(:toggle_answer) }
+
+pub fn set_order(next: Order) { make(:set_order(next)) }
 
 pub fn move(name: Str, place: Place) { set_order(@order.moved(id_of(name), place)) }
 
-pub fn delay(name: Str) {
-  @current.delay(id_of(name))
-  rewrite_address()
-}
+pub fn delay(name: Str) { make(:delay(id_of(name))) }
 
-pub fn take_back() {
-  @current.take_back()
-  rewrite_address()
-}
-
-pub fn set_limit(places: Limit) {
-  @current.set_limit(places)
-  rewrite_address()
-}
-
-pub fn toggle_answer() { @current.toggle_answer() }
-
-// The flights that are already shown aren't new traffic, so they keep their title and the reader's
-// work.
-pub fn use_custom(custom: Custom) {
-  if custom.traffic != @traffic { choose(:custom(custom)) }
-}
-
-// Undo can't take back new traffic, so it's a step for Back.
-pub fn choose(next: Scenario) {
-  is_new = next != @scenario
-  @current.choose(next)
-  if not is_new { return rewrite_address() }
-  @left_behind.add(router.url)
-  router.step(address())
-}
+pub fn take_back() { make(:take_back) }

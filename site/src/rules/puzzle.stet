@@ -12,6 +12,18 @@ import ./traffic { FlightId, Traffic }
 // What Undo brings back. An order's ids only mean something beside their traffic.
 data Attempt { scenario: Scenario, order: Order }
 
+// All that the reader can do on the page itself.
+pub type Change =
+  | choose(Scenario)
+  | set_limit(Limit)
+  | toggle_answer
+  | set_order(Order)
+  | delay(FlightId)
+  | take_back
+
+// What a change does to the address. Undo can't take back new traffic, so that's a step for Back.
+pub type AddressUpdate = leave | rewrite | add_step
+
 // The page keeps one of these, so no handler can leave it showing a schedule that's for other
 // traffic, or an answer that's for another limit.
 pub type Puzzle {
@@ -83,20 +95,63 @@ pub fn Puzzle.follow(edit self, link: Link, was_left: Bool) {
   }
 }
 
-// New traffic is a new puzzle, so everything but the limit starts over.
-pub fn Puzzle.choose(edit self, next: Scenario) {
-  claim @scenario == next and @limit == old @limit and @unknown == Unknown {}
-  claim if next == old @scenario {
-    identical(self, Puzzle { ..old self, unknown: @unknown })
-  } else {
-    @yours.order == Order.first_come() and not @is_revealed and not @can_undo()
+// Whoever makes a change is told what to do with the address, so it can't be forgotten.
+pub fn Puzzle.apply(edit self, change: Change) -> AddressUpdate {
+  claim if result == :leave { @link() == old @link() }
+
+  match change {
+    :choose(next) => return @choose(next)
+    :set_limit(limit) => @set_limit(limit)
+    :toggle_answer => {
+      @toggle_answer()
+      return :leave
+    }
+    :set_order(next) => @set_order(next)
+    :delay(late) => @delay(late)
+    :take_back => @take_back()
   }
 
-  @unknown = Unknown {}
-  if next != @scenario { self = Puzzle(Link.to(next, limit: @limit)) }
+  :rewrite
 }
 
-pub fn Puzzle.set_limit(edit self, limit: Limit) {
+// New traffic is a new puzzle, so everything but the limit starts over. Traffic that isn't new
+// keeps the reader's work. Picking it clears the notices, but writing it in the form does nothing
+// at all.
+fn Puzzle.choose(edit self, next: Scenario) -> AddressUpdate {
+  spec is_retyped = next is :custom(written) and written.traffic == old @traffic
+  claim @limit == old @limit
+  claim if is_retyped {
+    identical(self, old self)
+  } else {
+    @scenario == next and @unknown == Unknown {}
+  }
+
+  claim if next == old @scenario or is_retyped {
+    identical(self, Puzzle { ..old self, unknown: @unknown }) and result != :add_step
+  } else {
+    @yours.order == Order.first_come()
+      and not @is_revealed
+      and not @can_undo()
+      and result == :add_step
+  }
+
+  if @is_new(next) {
+    self = Puzzle(Link.to(next, limit: @limit))
+    return :add_step
+  }
+
+  if next is :custom(_) { return :leave }
+  @unknown = Unknown {}
+  :rewrite
+}
+
+// Written flights have no title of their own, so they're new only if they differ from those shown.
+// Any other traffic is new whenever its title differs, even if custom flights match it.
+fn Puzzle.is_new(self, next: Scenario) -> Bool {
+  if next is :custom(written) { written.traffic != @traffic } else { next != @scenario }
+}
+
+fn Puzzle.set_limit(edit self, limit: Limit) {
   claim identical(self, Puzzle { ..old self, limit, best: @best, unknown: @unknown })
   claim @unknown == Unknown { ..old @unknown, limit: none }
 
@@ -106,13 +161,13 @@ pub fn Puzzle.set_limit(edit self, limit: Limit) {
   @best = best_schedule(@traffic, limit)
 }
 
-pub fn Puzzle.toggle_answer(edit self) {
+fn Puzzle.toggle_answer(edit self) {
   claim identical(self, Puzzle { ..old self, is_revealed: not old @is_revealed })
 
   @is_revealed = not @is_revealed
 }
 
-pub fn Puzzle.set_order(edit self, next: Order) {
+fn Puzzle.set_order(edit self, next: Order) {
   claim @yours.order == next
   claim if next != old @yours.order { @previous() == old @attempt() }
   claim identical(self, Puzzle { ..old self, yours: @yours, history: @history, unknown: @unknown })
@@ -125,7 +180,7 @@ pub fn Puzzle.set_order(edit self, next: Order) {
 }
 
 // Unlike new traffic, a delay keeps the reader's work, and Undo can take it back.
-pub fn Puzzle.delay(edit self, late: FlightId) {
+fn Puzzle.delay(edit self, late: FlightId) {
   claim @limit == old @limit and @is_revealed == old @is_revealed
   claim if old @traffic.flights[late].ready + 30 > 1200 {
     identical(self, old self)
@@ -147,7 +202,7 @@ pub fn Puzzle.delay(edit self, late: FlightId) {
 
 pub fn Puzzle.can_undo(self) -> Bool { @history.can_undo() }
 
-pub fn Puzzle.take_back(edit self) {
+fn Puzzle.take_back(edit self) {
   claim @attempt() == old @previous()
   claim @limit == old @limit and @is_revealed == old @is_revealed
   claim if @scenario == old @scenario {

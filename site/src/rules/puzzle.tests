@@ -87,7 +87,7 @@ test "Undo goes back through the moves and delays since the traffic was chosen" 
           tried = [next]
         }
 
-        puzzle.choose(chosen)
+        _ = puzzle.choose(chosen)
       }
     }
 

@@ -18,7 +18,7 @@ pub view Editor(on.close) {
   fn submit() {
     if custom_from(@rows) is some(custom) {
       on.close()
-      lesson.use_custom(custom)
+      lesson.choose(:custom(custom))
     } else {
       @was_refused = true
       focus_first_wrong(@rows)
