@@ -214,6 +214,8 @@ fn Puzzle.take_back(edit self) {
 
   var attempt = @attempt()
   @history.undo(edit attempt)
+  if attempt.scenario != @scenario { @unknown.traffic = none }
+  @unknown.order = none
   @show(attempt)
 }
 
@@ -226,16 +228,16 @@ fn Puzzle.previous(self) -> Attempt {
   attempt
 }
 
-// Only searches for the best order again if the traffic has changed.
+// Puts this traffic and order on the page, and changes nothing else. So the caller has to clear any
+// notice that it would make untrue.
 fn Puzzle.show(edit self, attempt: Attempt) {
-  if attempt.scenario != @scenario {
-    @unknown.traffic = none
-    @scenario = attempt.scenario
-    @traffic = attempt.scenario.traffic()
-    @first_come = Schedule(@traffic, Order.first_come())
-    @best = best_schedule(@traffic, @limit)
-  }
+  proved require is_truthful(@unknown, attempt.scenario, attempt.order, @limit)
 
-  @unknown.order = none
-  @yours = Schedule(@traffic, attempt.order)
+  // Only other traffic needs another search for the best order.
+  if attempt.scenario == @scenario {
+    @yours = Schedule(@traffic, attempt.order)
+  } else {
+    link = Link.to(attempt.scenario, order: attempt.order, limit: @limit, unknown: @unknown)
+    self = Puzzle { ..Puzzle(link), is_revealed: @is_revealed, history: @history }
+  }
 }
