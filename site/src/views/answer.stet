@@ -21,7 +21,7 @@ pub view Answer() {
     if lesson.best.finish() == lesson.first_come.finish() {
       <p><b>"No order within this limit finishes sooner than first come, first served."</b></p>
     }
-    <Score schedule={lesson.best} baseline={lesson.first_come}/>
+    <Score schedule={lesson.best}/>
     <Comparison before={lesson.first_come} after={lesson.best}/>
     <hgroup>
       <h3>"Who gains, and who waits"</h3>

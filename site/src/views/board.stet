@@ -23,7 +23,7 @@ pub view Board() {
 
   <figure id="board" class="scope dark" tabindex="-1">
     <Toolbar/>
-    <Score schedule={@shown} baseline={lesson.first_come}/>
+    <Score schedule={@shown}/>
     <div>
       <div class="board-row ruler">
         <small>"Aircraft"</small><small class="ready">"Ready"</small>

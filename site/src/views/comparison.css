@@ -2,7 +2,7 @@
 
 h4 { margin: 0.25rem -1.5rem; font: 600 0.9rem var(--font-sans) }
 
-.lineup { position: relative; height: var(--plane-size) }
+.touchdowns { position: relative; height: var(--plane-size) }
 .aircraft { position: absolute; translate: -50%; transition: left 0.4s }
 
 .threads { display: block; width: 100%; height: 6rem; overflow: visible }

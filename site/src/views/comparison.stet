@@ -13,12 +13,12 @@ pub view Comparison(before: Schedule, after: Schedule) {
   <div id="comparison">
     <h4>"First come, first served"</h4>
     <NameTags schedule={before} scale={@scale} are_above={true}/>
-    <div class="lineup before"><Lineup schedule={before} scale={@scale}/></div>
+    <div class="touchdowns before"><Touchdowns schedule={before} scale={@scale}/></div>
     <RunwayBar schedule={before} scale={@scale}/>
     <Threads before={before} after={after} scale={@scale}/>
     <RunwayBar schedule={after} scale={@scale}/>
-    <div class="lineup after">
-      <Lineup schedule={after} scale={@scale}/>
+    <div class="touchdowns after">
+      <Touchdowns schedule={after} scale={@scale}/>
       if @saved > 0 {
         <span
           class="saved sooner"
@@ -36,7 +36,7 @@ pub view Comparison(before: Schedule, after: Schedule) {
 }
 
 // The flights are drawn by id, and not by place, since an element that's moved can't slide.
-view Lineup(schedule: Schedule, scale: Scale) {
+view Touchdowns(schedule: Schedule, scale: Scale) {
   for landing in landings(schedule).sorted_by(landing => landing.id) {
     <span class="aircraft" aria-hidden="true" style.left="{scale.percent(landing.time)}%">
       <Plane weight={landing.flight.weight}/>

@@ -1,6 +1,6 @@
 import ../rules/landing { Landing, landings }
 import ../rules/schedule { Schedule }
-import ../rules/spacing { Label, spread }
+import ../rules/tag_layout { Label, spread }
 import ../rules/wake { shortest_gap }
 import ./timeline { Scale }
 
