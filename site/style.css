@@ -21,9 +21,14 @@
 }
 
 html { scroll-behavior: smooth; scroll-padding: 1rem }
+
+/* Notices stay at the top of the window, so whatever is scrolled to has to stop below them. These
+   clear one, two and three of the longest on a phone that's 390 pixels wide, where they take about
+   8, 11 and 15.5 rem. The steps are uneven because notice.css makes several of them smaller. */
 html:has(.notice) { scroll-padding-top: 9rem }
 html:has(.notice:nth-child(2)) { scroll-padding-top: 12rem }
 html:has(.notice:nth-child(3)) { scroll-padding-top: 17rem }
+
 html, body { background: var(--paper) }
 
 .weight-light { --weight: #f5f1dc; --span: 0.55 }

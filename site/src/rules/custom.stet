@@ -10,6 +10,8 @@ pub const latest_ready = 20 * 60
 pub type Custom { pub readonly traffic: Traffic }
   claim are_allowed(@traffic.flights)
 
+// These two spell out the page's limits: 7 characters to a name, 8 flights, and 1200 seconds, which
+// is 20:00. If they used the constants, a slip in one would change the rule along with the code.
 pub spec fn is_allowed_name(name: [u8]) -> Bool {
   1 <= name.size <= 7 and every c in name { 'A' <= c <= 'Z' or 'a' <= c <= 'z' or '0' <= c <= '9' }
 }

@@ -10,7 +10,8 @@ pub const delay_seconds = 30
 pub fn can_delay(flight: Flight) -> Bool { flight.ready <= latest_ready - delay_seconds }
 
 // Whether each place in the landing order has the flight that it had, and `late` alone has changed,
-// by being ready 30 seconds later.
+// by being ready 30 seconds later. Claims spell out the 30, so that they'd fail at a slip in
+// `delay_seconds`.
 pub spec fn is_delay(
   traffic: Traffic,
   order: Order,

@@ -182,6 +182,9 @@ fn Puzzle.set_order(edit self, next: Order) {
 // Unlike new traffic, a delay keeps the reader's work, and Undo can take it back.
 fn Puzzle.delay(edit self, late: FlightId) {
   claim @limit == old @limit and @is_revealed == old @is_revealed
+
+  // That's 30 seconds and 20:00, spelled out so that a slip in `can_delay` or its constants would
+  // fail here.
   claim if old @traffic.flights[late].ready + 30 > 1200 {
     identical(self, old self)
   } else {

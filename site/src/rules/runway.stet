@@ -8,7 +8,9 @@ pub type Use = landing | wake | idle
 
 pub data Stretch { use: Use, from: Int, to: Int }
 
-// What someone who watched the runway would say of one second, before the last landing.
+// What someone who watched the runway would say of one second, before the last landing. The claims
+// in this file spell out a landing's 60 seconds, as the essay does, so that they'd fail at a slip
+// in `shortest_gap`.
 pub spec fn use_at(schedule: Schedule, second: Int) -> Use {
   if any time in schedule.times { time <= second < time + 60 } { return :landing }
   if any place in 1..flight_count { is_next_and_ready(schedule, place, second) } { return :wake }
@@ -28,6 +30,8 @@ pub fn stretches(schedule: Schedule) -> List<Stretch> {
   claim result.size == 3 * flight_count - 2
   claim result[0].from == 0 and result[result.size - 1].to == schedule.finish()
   claim every stretch in result { stretch.from <= stretch.to }
+
+  // Seven landings take their minute before the eighth touches down.
   claim result.sum(stretch => if stretch.use == :landing { stretch.to - stretch.from } else { 0 })
     == 7 * 60
   claim every i in 1..result.size { result[i - 1].to == result[i].from }
@@ -58,8 +62,8 @@ pub fn time_spent(schedule: Schedule, use: Use) -> Int {
   stretches(schedule).sum(stretch => if stretch.use == use { stretch.to - stretch.from } else { 0 })
 }
 
-// Apart from a minute for each earlier landing, the two figures for wasted runway leave nothing
-// out.
+// Apart from a minute for each of the 7 earlier landings, which is the essay's 7:00, the two
+// figures for wasted runway leave nothing out.
 pub proof fn the_figures_add_up(schedule: Schedule) {
   claim schedule.finish() == 7 * 60 + time_spent(schedule, :wake) + time_spent(schedule, :idle)
 

@@ -130,7 +130,8 @@ pub fn Schedule.worst_setback(self, baseline: Schedule) -> Int {
   worst
 }
 
-// Whatever the table says, two aircraft are never on the runway in the same minute.
+// Whatever the table says, two aircraft are never on the runway in the same minute. The 60 is
+// spelled out so that this would fail if the table and `shortest_gap` were lowered together.
 pub proof fn runway_is_never_shared(schedule: Schedule, one: FlightId, other: FlightId) {
   claim one == other or (schedule.time_of(one) - schedule.time_of(other)).abs() >= 60
 }
