@@ -20,7 +20,7 @@ await withTab(process.env.SITE, async tab => {
     });
 
     for (const y of [row.y + 30, 400, 448]) await mouse("mouseMoved", row.x + 5, y);
-    for (let tries = 0; tries < 400 && !await tab.run(() => bottoms.at(-1) <= 450); tries++) await sleep(50);
+    await tab.waitFor(() => bottoms.at(-1) <= 450, true);
     await sleep(1000);
     const bottoms = await tab.run(() => bottoms);
     assert.ok(bottoms.at(-1) <= 450 && Math.min(...bottoms) >= 430, `the list's bottom was at ${bottoms}`);

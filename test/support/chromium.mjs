@@ -1,11 +1,14 @@
 // Opens the built site in Chromium, for what Stet's page tests can't do: turn on forced colors, read
-// the pixels that reach the screen, and refuse the clipboard.
+// the pixels that reach the screen, refuse the clipboard, serve the site from a folder, meet the
+// browser's limit on changes of address with a burst of clicks, and watch a held row in real time.
+import assert from "node:assert/strict";
 import { spawn } from "node:child_process";
 import { once } from "node:events";
 import { mkdtemp, readFile, rm } from "node:fs/promises";
 import { createServer } from "node:http";
 import { tmpdir } from "node:os";
 import { extname, join } from "node:path";
+import { setTimeout as sleep } from "node:timers/promises";
 import { decodePng } from "./pixels.mjs";
 
 const types = { ".html": "text/html", ".js": "text/javascript", ".css": "text/css", ".svg": "image/svg+xml" };
@@ -45,10 +48,21 @@ function tabOf(send, origin) {
     return reply.result.value;
   }
 
+  // Waits up to 20 seconds for the page to give this answer.
+  async function waitFor(question, answer) {
+    for (let tries = 0; tries < 400 && await run(question) !== answer; tries++) await sleep(50);
+  }
+
   return {
     origin,
     send,
     run,
+    waitFor,
+
+    async expectSoon(question, expected) {
+      await waitFor(question, expected);
+      assert.equal(await run(question), expected);
+    },
 
     // The window is taller than the essay, so that one picture has all of it.
     async visit(address, width = 1200, height = 8000) {
@@ -66,6 +80,14 @@ function tabOf(send, origin) {
     }),
 
     click: selector => run(selector => document.querySelector(selector).click(), selector),
+
+    // Clicks each in turn, as fast as the page can take them.
+    burst: selectors => run(async selectors => {
+      for (const selector of selectors) {
+        document.querySelector(selector).click();
+        await new Promise(resolve => setTimeout(resolve));
+      }
+    }, selectors),
 
     boxes: selector => run(
       selector => [...document.querySelectorAll(selector)].map(element => element.getBoundingClientRect().toJSON()),
