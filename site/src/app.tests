@@ -1,8 +1,8 @@
 import test_tabs { BrowserTab, css, open_tab }
 
 import ./rules/helpers as rules_helpers { crowd_word }
-import ./views/gestures { Device, move_by_keys, open_on }
-import ./views/helpers { delay_button, figures, names }
+import ./views/gestures { Device, hold_first_row_over_third, move_by_keys, open_on, press }
+import ./views/helpers { delay_button, figures, names, score }
 
 with test_tabs
 
@@ -10,6 +10,20 @@ test "the opening's button goes to the timeline" {
   tab = open_on(:mouse, width: 1280)
   tab.click("Skip to the runway ↓")
   expect 0.0 <= tab.bounding_box(css("#board")).y <= 20.0
+}
+
+test "the README's example runs as shown" {
+  tab = open_on(:mouse, address: "/?traffic=morning&limit=2")
+  press(tab, :mouse, "Skip to the runway ↓")
+  expect figures(tab).starts_with("13:00 ")
+  hold_first_row_over_third(tab)
+  tab.pointer_up()
+  expect names(tab).starts_with("Wren Finch Condor")
+  expect score(tab).starts_with("11:00, ") and score(tab).ends_with(", 2:10, Condor")
+  expect tab.address() == "/?traffic=morning&order=23145678&limit=2"
+  tab.click("Reveal the best order")
+  best = figures(tab, figure: "#answer")
+  expect best.starts_with("9:20 ") and best.ends_with(" 1:20")
 }
 
 test "the whole page fits a small phone, a tablet and a projector" {

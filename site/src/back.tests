@@ -133,6 +133,27 @@ test "Back and Forward show their own order and limit" {
   expect linked_state(tab) == before
 }
 
+test "Back to another order and limit of the same traffic keeps Undo and the answer" {
+  tab = open_tab("/?traffic=club")
+  tab.visit("/?traffic=club#race")
+  move_by_keys(tab, 1, 2)
+  tab.click("3 places")
+  tab.click("Reveal the best order")
+  tab.back()
+  expect names(tab).starts_with("Condor Wren") and tab.is_visible("The best order within 1 place")
+  tab.click(board_button("Undo"))
+  expect names(tab).starts_with("Wren Condor")
+}
+
+test "Back doesn't bring back a form that was never used" {
+  tab = open_tab("/")
+  tab.click("Edit this traffic")
+  expect tab.is_visible("Use this traffic")
+  tab.click("Try Flying club")
+  tab.back()
+  expect title(tab) == "Morning rush" and not tab.is_visible("Use this traffic")
+}
+
 test "Back from a delay starts afresh, and Forward opens the delayed flights" {
   tab = open_tab("/?traffic=club")
   before = linked_state(tab)
