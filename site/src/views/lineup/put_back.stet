@@ -1,5 +1,5 @@
 // A workaround for how sortable.board ends a lift. It has no call to cancel one, and puts a row
-// back only at Escape, at Tab or at a click outside its list. It then scrolls to the row and
+// back at Escape, at Tab or at a click outside its list. It then scrolls to the row and
 // focuses its handle, which would take the page away from a reader who has clicked on something
 // else.
 import browser
